@@ -1,0 +1,15 @@
+# Notes
+
+## Open questions about the spec
+- **What does "most similar" mean?** The spec doesn't say. The default is edit distance, which assumes nothing about the data. A caller can compare endings or beginnings instead.
+- **Does a close example that fits no proportion use up a vote?** Here it doesn't. The next closest votes in its place, however far away that is.
+- **What if there are too many ties to hold?** Their number can grow exponentially, and the spec wants all of them. So there's no limit unless the caller sets one, and a call that passes it fails and never returns a part.
+
+## Rules that must always hold
+1. For every symbol, its count in the first and fourth sequences equals its count in the second and third.
+2. Every answer comes with pieces that rebuild all four sequences.
+3. An answer with fewer pieces ranks higher, and no answer is given more pieces than it needs.
+4. Tied answers and tied candidates are all reported, each of them once.
+5. I get no answer when no proportion fits, and I do get one when a proportion does.
+6. Every vote comes from one of my examples, by an analogy that I can see, and no closer example that fits is left out.
+7. The order in which I stored my examples never changes a candidate's votes or its rank.
