@@ -1,0 +1,57 @@
+// What it means for four sequences to be in proportion.
+
+// One aligned piece of each of the four sequences. Two sequences are enough to describe it:
+//
+//                     first   second   third   fourth
+//     carried(x, y)     x       x        y       y
+//     exchanged(x, y)   x       y        x       y
+//
+// S is the type of a sequence, such as a List of symbols.
+pub type Piece<S> = carried(S, S) | exchanged(S, S)
+
+// A place in the proportion "first is to second as third is to fourth".
+pub type Term = first | second | third | fourth
+
+// A fourth sequence, and the pieces that show why it completes the proportion.
+pub data Solution<S> { fourth: S, pieces: List<Piece<S>> }
+
+// Returns the part of one of the four sequences that lies in this piece.
+pub fn Piece.part(self, term: Term) -> read S {
+  match self {
+    :carried(x, y) => if term is :first | :second { x } else { y }
+    :exchanged(x, y) => if term is :first | :third { x } else { y }
+  }
+}
+
+// Joins the pieces into one of the four sequences.
+pub fn rebuild<T: Copy + Owned>(pieces: [Piece<List<T>>], term: Term) -> List<T> {
+  claim result == joined(pieces, term)
+
+  var sequence = List<T>()
+  for at, piece in pieces {
+    invariant sequence == joined(pieces[..at], term)
+
+    sequence.extend(piece.part(term))
+  }
+
+  sequence
+}
+
+// The claims use this in place of `rebuild` and `part`, so that a slip in those can't hide.
+pub spec fn joined<T: Copy + Owned>(pieces: [Piece<List<T>>], term: Term) -> [T] {
+  last = pieces.last() else return []
+  joined(pieces[..pieces.size - 1], term) + match (last, term) {
+    (:carried(x, _), :first | :second) => x
+    (:carried(_, y), :third | :fourth) => y
+    (:exchanged(x, _), :first | :third) => x
+    (:exchanged(_, y), :second | :fourth) => y
+  }
+}
+
+// Whatever the pieces are, a symbol is as common in the outer sequences as in the inner ones.
+pub proof fn counts_balance<T: Copy + Owned>(pieces: [Piece<List<T>>], symbol: T) {
+  claim joined(pieces, :first).count_of(symbol) + joined(pieces, :fourth).count_of(symbol)
+    == joined(pieces, :second).count_of(symbol) + joined(pieces, :third).count_of(symbol)
+
+  if pieces.size > 0 { counts_balance(pieces[..pieces.size - 1], symbol) }
+}
