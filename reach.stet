@@ -1,4 +1,5 @@
-// Works out whether a proportion can be completed, without building any solution.
+// Works out whether a proportion can be completed, and in how many pieces, without building any
+// solution.
 
 // Returns whether some fourth sequence completes the proportion. That's so exactly when the symbols
 // of `first` can be dealt into two hands, of which one appears in order in `second` and the other
@@ -28,4 +29,108 @@ pub fn is_solvable<T: Equal>(first: [T], second: [T], third: [T]) -> Bool {
   }
 
   true
+}
+
+// A piece of either kind matches a stretch of `first` with the same symbols in one sequence, and
+// copies any stretch of another to the fourth. A carried piece matches `second` and copies `third`.
+// An exchanged piece does the reverse.
+pub type Kind = carried | exchanged
+
+// A point inside a piece, by how much of each given sequence has been used.
+pub data Point { kind: Kind, first: Size, matched: Size, copied: Size }
+
+pub fn Point.start(kind: Kind) -> Point { Point { kind, first: 0, matched: 0, copied: 0 } }
+
+// Returns the same position, in a new piece of the other kind.
+pub fn Point.switched(self) -> Point {
+  Point {
+    kind: if @kind is :carried { :exchanged } else { :carried },
+    first: @first,
+    matched: @copied,
+    copied: @matched,
+  }
+}
+
+// The points in one kind of piece from which the end can be reached. A piece can always copy more,
+// so if a point can finish, so can one that has copied less. It's therefore enough to keep a limit
+// on `copied` for each `first` (a row) and `matched` (a column), which takes quadratic space where
+// a table of all points would take cubic.
+type Limits { columns: Size, cells: List<u32> }
+
+fn Limits.row(self, first: Size) -> [u32] { @cells[first * @columns..(first + 1) * @columns] }
+
+// Works out the limits for one kind of piece. `next` has those of the piece after it, if any.
+fn Limits.new<T: Equal>(first: [T], matched: [T], copied: [T], next: read Limits?) -> Limits {
+  columns = matched.size + 1
+  var cells = List.filled((first.size + 1) * columns, u32(0))
+
+  // The last piece copies all that's left.
+  cells[cells.size - 1] = u32(copied.size + 1)
+
+  for i in reverse 0..=first.size {
+    row = i * columns
+
+    // Any other piece can end wherever the next can start. There, the two positions swap roles.
+    if next is some(limits) {
+      next_row = limits.row(i)
+      var limit = next_row.size
+      for j in 0..columns {
+        while limit > 0 and next_row[limit - 1] <= j { limit -= 1 }
+        cells[row + j] = u32(limit)
+      }
+    }
+
+    // A piece can also match one more symbol before it ends.
+    if i < first.size {
+      for j, symbol in matched {
+        if symbol == first[i] {
+          cells[row + j] = max(cells[row + j], cells[row + columns + j + 1])
+        }
+      }
+    }
+  }
+
+  Limits { columns, cells }
+}
+
+type Layer { carried: Limits, exchanged: Limits }
+
+// Says which points can reach the end of all three sequences, and in how many pieces.
+// layers[n] is for a piece that has at most n others after it.
+pub type Reach { layers: List<Layer> }
+
+// Returns tables for as many pieces as the best solution has, or none if there's no solution.
+pub fn Reach.of<T: Equal>(first: [T], second: [T], third: [T]) -> Reach? {
+  if not is_solvable(first, second, third) { return none }
+
+  var reach = Reach { layers: [] }
+  loop {
+    reach.add_layer(first, second, third)
+    if Kind.all.any(kind => reach.can_finish(Point.start(kind), 1)) { return reach }
+  }
+}
+
+// The most pieces that a solution may have.
+pub fn Reach.budget(self) -> Size { @layers.size }
+
+fn Reach.add_layer<T: Equal>(edit self, first: [T], second: [T], third: [T]) {
+  last = @layers.last()
+  @layers.push(Layer {
+    carried: Limits.new(first, second, third, last?.exchanged),
+    exchanged: Limits.new(first, third, second, last?.carried),
+  })
+}
+
+// Returns whether a solution within the budget goes on from a point in its nth piece.
+pub fn Reach.can_finish(self, point: Point, nth: Int) -> Bool {
+  require nth >= 1
+
+  if nth > @budget() { return false }
+  layer = @layers[@budget() - nth]
+  row = match point.kind {
+    :carried => layer.carried.row(point.first)
+    :exchanged => layer.exchanged.row(point.first)
+  }
+
+  point.copied < row[point.matched]
 }
