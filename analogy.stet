@@ -2,8 +2,53 @@
 
 pub module
 
-import ./proportion
+import ./proportion { counts_balance, explains, is_balanced, rebuild }
+import ./search
 
 pub type Piece<S> = proportion.Piece<S>
 pub type Term = proportion.Term
 pub type Solution<S> = proportion.Solution<S>
+
+// Completes "first is to second as third is to what?". Returns every solution that has the fewest
+// pieces, each once, or an empty list if no proportion fits.
+pub fn solve<T: Key + Copy + Owned>(
+  first: [T],
+  second: [T],
+  third: [T],
+) -> List<Solution<List<T>>> {
+  claim every solution in result { explains(solution, first, second, third) }
+  claim every solution in result { is_balanced(first, second, third, solution.fourth) }
+
+  var solutions = List<Solution<List<T>>>()
+  for pieces in take search.find_all(first, second, third) {
+    solutions.push(checked(pieces, first, second, third))
+  }
+
+  solutions
+}
+
+// Nothing else trusts the search, so it can be changed without a proof.
+fn checked<T: Equal + Copy + Owned>(
+  take pieces: List<Piece<List<T>>>,
+  first: [T],
+  second: [T],
+  third: [T],
+) -> Solution<List<T>> {
+  claim explains(result, first, second, third)
+  claim is_balanced(first, second, third, result.fourth)
+
+  if rebuild(pieces, :first) != first
+      or rebuild(pieces, :second) != second
+      or rebuild(pieces, :third) != third {
+    panic("the search's pieces don't rebuild the given sequences")
+  }
+
+  prove every symbol: T {
+    first.count_of(symbol) + proportion.joined(pieces, :fourth).count_of(symbol)
+      == second.count_of(symbol) + third.count_of(symbol)
+  } by {
+    counts_balance(pieces, symbol)
+  }
+
+  Solution { fourth: rebuild(pieces, :fourth), pieces }
+}

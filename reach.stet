@@ -114,7 +114,7 @@ pub fn Reach.of<T: Equal>(first: [T], second: [T], third: [T]) -> Reach? {
 pub fn Reach.budget(self) -> Size { @layers.size }
 
 fn Reach.add_layer<T: Equal>(edit self, first: [T], second: [T], third: [T]) {
-  last = @layers.last()
+  last: read Layer? = @layers.last()
   @layers.push(Layer {
     carried: Limits.new(first, second, third, last?.exchanged),
     exchanged: Limits.new(first, third, second, last?.carried),

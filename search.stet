@@ -1,0 +1,112 @@
+// Lists the solutions of a proportion.
+//
+// One fourth sequence can be cut in a great many ways, so the search doesn't go through cuttings.
+// It spells the fourth sequence a symbol at a time, and follows all the cuttings that spell the
+// same thing together. Each solution is therefore found once. It only steps where the Reach says
+// that the end can be reached, so there are no dead ends either.
+
+import ./cuts { Cut }
+import ./proportion { Piece }
+import ./reach { Kind, Point, Reach }
+
+// A cut and those before it, which many paths share.
+type Trail { cut: Cut, earlier: Frozen<Trail>? }
+
+// One way to get to a point.
+type Path { point: Point, pieces: Size, trail: Frozen<Trail> }
+
+fn Path.start(kind: Kind) -> Path {
+  point = Point.start(kind)
+  Path { point, pieces: 1, trail: Frozen.of(Trail { cut: Cut.at(point), earlier: none }) }
+}
+
+fn Path.cuts(self) -> List<Cut> {
+  var found = [@trail.cut].list(), rest = @trail.earlier
+  while rest is some(trail) {
+    found.push(trail.cut)
+    rest = trail.earlier
+  }
+
+  found.reversed()
+}
+
+type Search<T> { first: [T], second: [T], third: [T], reach: Reach }
+
+// Returns the pieces of each best solution.
+pub fn find_all<T: Key + Copy + Owned>(
+  first: [T],
+  second: [T],
+  third: [T],
+) -> List<List<Piece<List<T>>>> {
+  reach = Reach.of(first, second, third) else return []
+  search = Search { first, second, third, reach }
+
+  var found = List<List<Piece<List<T>>>>()
+
+  // Each branch has the paths that have spelled the same start of a fourth sequence.
+  var branches = [Kind.all.map(Path.start).filter(path => search.can_finish(path))].list()
+  while branches.pop() is some(seeds) {
+    paths = search.spread(seeds)
+    if paths.first_where(path => search.is_end(path.point)) is some(path) {
+      found.push(cuts.to_pieces(path.cuts(), first, second, third))
+    }
+
+    for _, group in take search.spell_next(paths) { branches.push(group) }
+  }
+
+  found
+}
+
+fn Search.matched(self, kind: Kind) -> [T] {
+  if kind is :carried { @second } else { @third }
+}
+
+fn Search.copied(self, kind: Kind) -> [T] {
+  if kind is :carried { @third } else { @second }
+}
+
+fn Search.can_finish(self, path: Path) -> Bool { @reach.can_finish(path.point, path.pieces) }
+
+fn Search.is_end(self, point: Point) -> Bool {
+  cut = Cut.at(point)
+  (cut.first, cut.second, cut.third) == (@first.size, @second.size, @third.size)
+}
+
+// Returns the best path to each point that can be reached without spelling another symbol, which
+// is by matching symbols of `first` and by starting new pieces.
+fn Search.spread<T: Equal>(self, take seeds: List<Path>) -> List<Path> {
+  var best = Map<Point, Path>()
+  while seeds.pop() is some(path) {
+    point = path.point
+    if best.get(point) is some(known) and known.pieces <= path.pieces { continue }
+
+    switched = point.switched()
+    if @reach.can_finish(switched, path.pieces + 1) {
+      trail = Frozen.of(Trail { cut: Cut.at(switched), earlier: path.trail })
+      seeds.push(Path { point: switched, pieces: path.pieces + 1, trail })
+    }
+
+    if @first.get(point.first) is some(symbol)
+        and @matched(point.kind).get(point.matched) == symbol {
+      next = Point { ..point, first: point.first + 1, matched: point.matched + 1 }
+      if @reach.can_finish(next, path.pieces) { seeds.push(Path { ..path, point: next }) }
+    }
+
+    best[point] = path
+  }
+
+  best.values()
+}
+
+// Has each path copy one more symbol to the fourth sequence, and groups them by that symbol.
+fn Search.spell_next<T: Key + Copy + Owned>(self, take paths: List<Path>) -> Map<T, List<Path>> {
+  var groups = Map<T, List<Path>>()
+  for path in take paths {
+    point = path.point
+    symbol = @copied(point.kind).get(point.copied) else continue
+    next = Path { ..path, point: Point { ..point, copied: point.copied + 1 } }
+    if @can_finish(next) { groups.get_or_insert(symbol, []).push(next) }
+  }
+
+  groups
+}
