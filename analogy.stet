@@ -11,19 +11,26 @@ pub type Solution<S> = proportion.Solution<S>
 
 // Completes "first is to second as third is to what?". Returns every solution that has the fewest
 // pieces, each once, or an empty list if no proportion fits.
+//
+// With `extra_pieces`, it also returns those that need up to that many more, after the better ones.
 pub fn solve<T: Key + Copy + Owned>(
   first: [T],
   second: [T],
   third: [T],
+  extra_pieces: Size = 0,
 ) -> List<Solution<List<T>>> {
   claim every solution in result { explains(solution, first, second, third) }
   claim every solution in result { is_balanced(first, second, third, solution.fourth) }
+  claim every i in 0..result.size {
+    every j in 0..i { result[j].pieces.size <= result[i].pieces.size }
+  }
 
   var solutions = List<Solution<List<T>>>()
-  for pieces in take search.find_all(first, second, third) {
+  for pieces in take search.find_all(first, second, third, extra_pieces) {
     solutions.push(checked(pieces, first, second, third))
   }
 
+  solutions.sort_by(solution => solution.pieces.size)
   solutions
 }
 

@@ -20,18 +20,37 @@ test "ties are all reported" {
   expect solve<Int>([], [1], [2]).map(solution => solution.fourth).sorted() == [[1, 2], [2, 1]]
 }
 
-fn expect_as_model(first: [Letter], second: [Letter], third: [Letter]) {
-  var expected = model.solutions(first, second, third)
-  fewest = expected.values().min()
-  expected.retain((_, pieces) => pieces == fewest)
+test "solutions with more pieces come later, and only when they're asked for" {
+  solutions = solve("walk".bytes, "walked".bytes, "talk".bytes, extra_pieces: 1)
+  ranked = solutions.map(solution => (solution.pieces.size, solution.fourth.utf8_lossy()))
+  expect ranked[0] == (2, "talked")
+  expect ranked[1..].sorted() == [(3, "edtalk"), (3, "taedlk"), (3, "taledk"), (3, "tedalk")]
+}
 
-  solutions = solve(first, second, third)
-  expect solutions.size == expected.size
-  expect Map.of(solutions, solution => (solution.fourth, solution.pieces.size)) == expected
-  for solution in solutions {
-    for letter in Letter.all {
-      expect (first + solution.fourth).count(x => x == letter)
-        == (second + third).count(x => x == letter)
+test "an exchange leaves out what its two sides start and end with" {
+  [solution] = solve("xaoby".bytes, "xaiby".bytes, "vaobw".bytes) else panic("one solution")
+  expect solution.pieces == [
+    :carried("xa".bytes, "va".bytes),
+    :exchanged("o".bytes, "i".bytes),
+    :carried("by".bytes, "bw".bytes),
+  ]
+}
+
+fn expect_as_model(first: [Letter], second: [Letter], third: [Letter]) {
+  all = model.solutions(first, second, third)
+  fewest = all.values().min() else 0
+  for extra_pieces in [0, 1, 2, 1 << 56] {
+    var expected = copy all
+    expected.retain((_, pieces) => pieces <= fewest + extra_pieces)
+
+    solutions = solve(first, second, third, extra_pieces)
+    expect solutions.map(solution => solution.pieces.size) == expected.values().sorted()
+    expect Map.of(solutions, solution => (solution.fourth, solution.pieces.size)) == expected
+    for solution in solutions {
+      for letter in Letter.all {
+        expect (first + solution.fourth).count(x => x == letter)
+          == (second + third).count(x => x == letter)
+      }
     }
   }
 }

@@ -96,22 +96,33 @@ fn Limits.new<T: Equal>(first: [T], matched: [T], copied: [T], next: read Limits
 type Layer { carried: Limits, exchanged: Limits }
 
 // Says which points can reach the end of all three sequences, and in how many pieces.
-// layers[n] is for a piece that has at most n others after it.
-pub type Reach { layers: List<Layer> }
+// `budget` is the most pieces that a solution may have. layers[n] is for a piece that has at most n
+// others after it, and the last layer stands for any later ones.
+pub type Reach { pub readonly budget: Int, layers: List<Layer> }
 
-// Returns tables for as many pieces as the best solution has, or none if there's no solution.
-pub fn Reach.of<T: Equal>(first: [T], second: [T], third: [T]) -> Reach? {
+// Returns tables for as many pieces as the best solution has and `extra_pieces` more, or none if
+// there's no solution.
+pub fn Reach.of<T: Equal>(first: [T], second: [T], third: [T], extra_pieces: Size = 0) -> Reach? {
   if not is_solvable(first, second, third) { return none }
 
-  var reach = Reach { layers: [] }
-  loop {
+  var reach = Reach { budget: 0, layers: [] }
+  while not Kind.all.any(kind => reach.can_finish(Point.start(kind), 1)) {
     reach.add_layer(first, second, third)
-    if Kind.all.any(kind => reach.can_finish(Point.start(kind), 1)) { return reach }
+    reach.budget += 1
   }
+
+  reach.budget += extra_pieces
+  while reach.layers.size < reach.budget and not reach.is_settled() {
+    reach.add_layer(first, second, third)
+  }
+
+  reach
 }
 
-// The most pieces that a solution may have.
-pub fn Reach.budget(self) -> Size { @layers.size }
+// Each layer depends only on the one before, so once two are the same, all the rest would be.
+fn Reach.is_settled(self) -> Bool {
+  @layers.size >= 2 and @layers[@layers.size - 1] == @layers[@layers.size - 2]
+}
 
 fn Reach.add_layer<T: Equal>(edit self, first: [T], second: [T], third: [T]) {
   last: read Layer? = @layers.last()
@@ -125,8 +136,8 @@ fn Reach.add_layer<T: Equal>(edit self, first: [T], second: [T], third: [T]) {
 pub fn Reach.can_finish(self, point: Point, nth: Int) -> Bool {
   require nth >= 1
 
-  if nth > @budget() { return false }
-  layer = @layers[@budget() - nth]
+  if nth > @budget { return false }
+  layer = @layers[min(@budget - nth, @layers.size - 1)]
   row = match point.kind {
     :carried => layer.carried.row(point.first)
     :exchanged => layer.exchanged.row(point.first)

@@ -6,16 +6,16 @@ expect not is_solvable("go".bytes, "went".bytes, "walk".bytes)
 // Every letter is there, but not in the right order.
 expect not is_solvable("go".bytes, "went".bytes, "dog".bytes)
 
-expect Reach.of("walk".bytes, "walked".bytes, "talk".bytes)?.budget() == 2
-expect Reach.of("sing".bytes, "sang".bytes, "ring".bytes)?.budget() == 2
-expect Reach.of("sing".bytes, "sang".bytes, "drink".bytes)?.budget() == 3
+expect Reach.of("walk".bytes, "walked".bytes, "talk".bytes)?.budget == 2
+expect Reach.of("sing".bytes, "sang".bytes, "ring".bytes)?.budget == 2
+expect Reach.of("sing".bytes, "sang".bytes, "drink".bytes)?.budget == 3
 
 fn expect_as_model(first: [Letter], second: [Letter], third: [Letter]) {
   fewest = model.solutions(first, second, third).values().min()
   expect is_solvable(first, second, third) == (fewest is not none)
 
   // The tables count one empty piece where all three sequences are empty.
-  expect Reach.of(first, second, third)?.budget() == fewest.map(pieces => max(pieces, 1))
+  expect Reach.of(first, second, third)?.budget == fewest.map(pieces => max(pieces, 1))
 }
 
 test "every small proportion is solvable, and in as few pieces, exactly as in the model" {

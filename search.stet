@@ -32,13 +32,14 @@ fn Path.cuts(self) -> List<Cut> {
 
 type Search<T> { first: [T], second: [T], third: [T], reach: Reach }
 
-// Returns the pieces of each best solution.
+// Returns the pieces of each solution that has at most `extra_pieces` more than the best.
 pub fn find_all<T: Key + Copy + Owned>(
   first: [T],
   second: [T],
   third: [T],
+  extra_pieces: Size,
 ) -> List<List<Piece<List<T>>>> {
-  reach = Reach.of(first, second, third) else return []
+  reach = Reach.of(first, second, third, extra_pieces) else return []
   search = Search { first, second, third, reach }
 
   var found = List<List<Piece<List<T>>>>()
@@ -47,7 +48,8 @@ pub fn find_all<T: Key + Copy + Owned>(
   var branches = [Kind.all.map(Path.start).filter(path => search.can_finish(path))].list()
   while branches.pop() is some(seeds) {
     paths = search.spread(seeds)
-    if paths.first_where(path => search.is_end(path.point)) is some(path) {
+    finished = paths.filter(path => search.is_end(path.point))
+    if finished.min_by(path => path.pieces) is some(path) {
       found.push(cuts.to_pieces(path.cuts(), first, second, third))
     }
 
