@@ -8,25 +8,38 @@ import ./search
 pub type Piece<S> = proportion.Piece<S>
 pub type Term = proportion.Term
 pub type Solution<S> = proportion.Solution<S>
+pub type TooManySolutions = search.TooManySolutions
 
 // Completes "first is to second as third is to what?". Returns every solution that has the fewest
 // pieces, each once, or an empty list if no proportion fits.
 //
 // With `extra_pieces`, it also returns those that need up to that many more, after the better ones.
+//
+// The number of solutions can grow exponentially with the number of pieces, so set `max_solutions`
+// for input that you don't control. The call then fails if there are more, and never drops any.
 pub fn solve<T: Key + Copy + Owned>(
   first: [T],
   second: [T],
   third: [T],
   extra_pieces: Size = 0,
-) -> List<Solution<List<T>>> {
-  claim every solution in result { explains(solution, first, second, third) }
-  claim every solution in result { is_balanced(first, second, third, solution.fourth) }
-  claim every i in 0..result.size {
-    every j in 0..i { result[j].pieces.size <= result[i].pieces.size }
+  max_solutions: Size? = none,
+) -> List<Solution<List<T>>> fails TooManySolutions {
+  claim if fails { max_solutions is not none }
+  claim if succeeds {
+    every solution in result {
+      explains(solution, first, second, third)
+        and is_balanced(first, second, third, solution.fourth)
+    }
+  }
+
+  claim if succeeds {
+    every i in 0..result.size {
+      every j in 0..i { result[j].pieces.size <= result[i].pieces.size }
+    }
   }
 
   var solutions = List<Solution<List<T>>>()
-  for pieces in take search.find_all(first, second, third, extra_pieces) {
+  for pieces in take search.find_all(first, second, third, extra_pieces, max_solutions) {
     solutions.push(checked(pieces, first, second, third))
   }
 

@@ -36,6 +36,24 @@ test "an exchange leaves out what its two sides start and end with" {
   ]
 }
 
+test "a limit on solutions refuses a tie and doesn't shorten it" {
+  expect solve<Int>([], [1], [2], max_solutions: 2).size == 2
+  expect solve<Int>([], [1], [2], max_solutions: 1) fails TooManySolutions { limit: 1 }
+  expect solve<Int>([3], [1], [2], max_solutions: 0).is_empty()
+  expect "{TooManySolutions { limit: 1 }}".contains("max_solutions")
+}
+
+test "the limit stops a search that has billions of ties" {
+  second = "a-b-c-d-e-f-g-h-i-j-k-l-m".bytes
+  third = "0123456789".repeat(6)
+  expect solve(
+    "abcdefghijklm".bytes,
+    second,
+    third.bytes,
+    max_solutions: 100,
+  ) fails TooManySolutions { .. }
+}
+
 fn expect_as_model(first: [Letter], second: [Letter], third: [Letter]) {
   all = model.solutions(first, second, third)
   fewest = all.values().min() else 0

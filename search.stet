@@ -9,6 +9,15 @@ import ./cuts { Cut }
 import ./proportion { Piece }
 import ./reach { Kind, Point, Reach }
 
+// A proportion has more solutions than the caller allowed. Returning just some would hide ties.
+pub data TooManySolutions { limit: Size }
+
+pub TooManySolutions is Shown {
+  fn text(self) -> Text {
+    "a proportion has more solutions than max_solutions, which is {@limit}"
+  }
+}
+
 // A cut and those before it, which many paths share.
 type Trail { cut: Cut, earlier: Frozen<Trail>? }
 
@@ -38,6 +47,7 @@ pub fn find_all<T: Key + Copy + Owned>(
   second: [T],
   third: [T],
   extra_pieces: Size,
+  max_solutions: Size?,
 ) -> List<List<Piece<List<T>>>> {
   reach = Reach.of(first, second, third, extra_pieces) else return []
   search = Search { first, second, third, reach }
@@ -50,6 +60,7 @@ pub fn find_all<T: Key + Copy + Owned>(
     paths = search.spread(seeds)
     finished = paths.filter(path => search.is_end(path.point))
     if finished.min_by(path => path.pieces) is some(path) {
+      if max_solutions is some(limit) and found.size >= limit { fail TooManySolutions { limit } }
       found.push(cuts.to_pieces(path.cuts(), first, second, third))
     }
 
