@@ -47,6 +47,29 @@ pub fn solve<T: Key + Copy + Owned>(
   solutions
 }
 
+// Does what `solve` does, for texts. Each Char is a symbol, so none is ever cut in two.
+pub fn solve_text(
+  first: Str,
+  second: Str,
+  third: Str,
+  extra_pieces: Size = 0,
+  max_solutions: Size? = none,
+) -> List<Solution<Text>> fails TooManySolutions {
+  solutions =
+    solve(first.char_list(), second.char_list(), third.char_list(), extra_pieces, max_solutions)
+  solutions.map(solution => Solution<Text> {
+    fourth: Text.from_chars(solution.fourth),
+    pieces: solution.pieces.map(text_piece),
+  })
+}
+
+fn text_piece(piece: Piece<List<Char>>) -> Piece<Text> {
+  match piece {
+    :carried(x, y) => :carried(Text.from_chars(x), Text.from_chars(y))
+    :exchanged(x, y) => :exchanged(Text.from_chars(x), Text.from_chars(y))
+  }
+}
+
 // Nothing else trusts the search, so it can be changed without a proof.
 fn checked<T: Equal + Copy + Owned>(
   take pieces: List<Piece<List<T>>>,
