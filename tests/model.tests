@@ -51,3 +51,20 @@ fn add_piece(edit found: Map<List<Letter>, Int>, piece: [Letter], rest: Map<List
     fewest = min(fewest, pieces + 1)
   }
 }
+
+pub fn edit_distance(a: [Letter], b: [Letter]) -> Int {
+  if a.is_empty() or b.is_empty() { return a.size + b.size }
+  replaced = edit_distance(a[1..], b[1..]) + Int(a[0] != b[0])
+  min(replaced, 1 + min(edit_distance(a[1..], b), edit_distance(a, b[1..])))
+}
+
+// Returns the fewest symbols to drop from the end of `input`, so that `stored` begins with the
+// rest.
+pub fn beginning_distance(stored: [Letter], input: [Letter]) -> Int {
+  if stored.first_items(input.size) == input { return 0 }
+  1 + beginning_distance(stored, input[..input.size - 1])
+}
+
+pub fn ending_distance(stored: [Letter], input: [Letter]) -> Int {
+  beginning_distance(stored.reversed(), input.reversed())
+}
