@@ -4,11 +4,21 @@ pub module
 
 import ./proportion { counts_balance, explains, is_balanced, rebuild }
 import ./search
+import ./electorate
+import ./ranking
+import ./similarity as similarities
 
 pub type Piece<S> = proportion.Piece<S>
 pub type Term = proportion.Term
 pub type Solution<S> = proportion.Solution<S>
 pub type TooManySolutions = search.TooManySolutions
+pub type Example<S> = electorate.Example<S>
+pub type VoterCount = electorate.VoterCount
+pub type Similarity = similarities.Similarity
+pub type Vote<S> = ranking.Vote<S>
+pub type Candidate<S> = ranking.Candidate<S>
+
+pub const default_voters = 3
 
 // Completes "first is to second as third is to what?". Returns every solution that has the fewest
 // pieces, each once, or an empty list if no proportion fits.
@@ -45,6 +55,33 @@ pub fn solve<T: Key + Copy + Owned>(
 
   solutions.sort_by(solution => solution.pieces.size)
   solutions
+}
+
+// Predicts the output for a new input. Returns every candidate that got a vote, best first, or an
+// empty list if no example fits.
+//
+// The `voters` closest examples that fit the input vote, along with any that are as close as the
+// last of them. Each gives one vote to each best solution of "its input is to its output as the new
+// input is to what?", and `max_solutions` limits how many of those it may have. If some examples
+// have this very input, only they vote.
+pub fn predict<T: Key + Copy + Owned>(
+  examples: [Example<List<T>>],
+  input: [T],
+  voters: VoterCount = default_voters,
+  similarity: Similarity = :edits,
+  max_solutions: Size? = none,
+) -> List<Candidate<List<T>>> fails TooManySolutions {
+  var tally = Map<List<T>, List<Vote<List<T>>>>()
+  for voter in electorate.choose(examples, input, voters, similarity) {
+    example = examples[voter.example]
+    for solution in take solve(example.input, example.output, input, max_solutions: max_solutions) {
+      Solution { fourth, pieces } = take solution
+      vote = Vote { example: voter.example, distance: voter.distance, pieces }
+      tally.get_or_insert(fourth, []).push(vote)
+    }
+  }
+
+  ranking.rank(tally)
 }
 
 // Does what `solve` does, for texts. Each Char is a symbol, so none is ever cut in two.

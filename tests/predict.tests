@@ -1,0 +1,115 @@
+// Compares predictions with a plain reading of the rules in README.md.
+
+import analogy { Candidate, Example, Similarity, Term }
+import random
+import ./model { Letter }
+
+// Words are short here, so that examples often tie, repeat, or have the very input.
+type Word = List<Letter> where it.size <= 3
+type Store = List<Example<Word>> where it.size <= 8
+type Voters = Int where 1 <= it <= 4
+
+data Ballot { output: List<Letter>, example: Int, distance: Int, pieces: Int }
+
+fn distance(similarity: Similarity, stored: [Letter], input: [Letter]) -> Int {
+  match similarity {
+    :edits => model.edit_distance(stored, input)
+    :ending => model.ending_distance(stored, input)
+    :beginning => model.beginning_distance(stored, input)
+  }
+}
+
+fn model_ballots(
+  examples: [Example<List<Letter>>],
+  input: [Letter],
+  voters: Int,
+  similarity: Similarity,
+) -> List<Ballot> {
+  is_stored = examples.any(example => example.input == input)
+  fitting =
+    examples.filter(example => not model.solutions(example.input, example.output, input).is_empty())
+
+  var ballots = List<Ballot>()
+  for at, example in examples {
+    own = distance(similarity, example.input, input)
+    closer = fitting.count(other => distance(similarity, other.input, input) < own)
+    may_vote = if is_stored { example.input == input } else { closer < voters }
+    solutions = model.solutions(example.input, example.output, input)
+    for output, pieces in solutions {
+      if may_vote and pieces == solutions.values().min() {
+        ballots.push(Ballot { output, example: at, distance: own, pieces })
+      }
+    }
+  }
+
+  ballots
+}
+
+fn beats(a: [Ballot], b: [Ballot]) -> Bool {
+  if a.size != b.size { return a.size > b.size }
+  (pieces_a, pieces_b) = (a.map(x => x.pieces).sorted()[0], b.map(x => x.pieces).sorted()[0])
+  if pieces_a != pieces_b { return pieces_a < pieces_b }
+  a.any(x => b.all(y => x.distance < y.distance))
+}
+
+fn widened(store: Store) -> List<Example<List<Letter>>> {
+  store.map(example => Example<List<Letter>> { input: example.input, output: example.output })
+}
+
+test "votes and ranks are the model's" (
+  store: Store,
+  input: Word,
+  voters: Voters,
+  similarity: Similarity,
+) {
+  examples = widened(store)
+  expected = model_ballots(examples, input, voters, similarity).group_by(ballot => ballot.output)
+  candidates = analogy.predict(examples, input, voters, similarity)
+
+  expect candidates.size == expected.size
+  expect Set.of(candidates.map(candidate => candidate.output)) == Set.of(expected.keys())
+  expect candidates.map(candidate => candidate.rank).is_sorted()
+  for candidate in candidates {
+    ballots = try expected.get(candidate.output)
+    expect candidate.rank == 1 + expected.count((_, others) => beats(others, ballots))
+    expect candidate.votes.map(vote => (Int(vote.distance), Int(vote.example), vote.pieces.size))
+      == ballots.map(ballot => (ballot.distance, ballot.example, ballot.pieces)).sorted()
+
+    for vote in candidate.votes {
+      example = examples[vote.example]
+      expect Term.all.map(term => vote.pieces.flat_map(piece => copy piece.part(term)))
+        == [example.input, example.output, input, candidate.output]
+    }
+  }
+}
+
+fn results(candidates: [Candidate<List<Letter>>]) -> Map<List<Letter>, (Int, Int)> {
+  Map.of(candidates, candidate => (candidate.output, (candidate.rank, Int(candidate.votes.size))))
+}
+
+test "the order of the examples changes no rank or count" (
+  store: Store,
+  input: Word,
+  voters: Voters,
+  similarity: Similarity,
+  seed: u8,
+) {
+  examples = widened(store)
+  var shuffled = copy examples, rng = random.new(seed)
+  rng.shuffle(edit shuffled)
+  expect results(analogy.predict(shuffled, input, voters, similarity))
+    == results(analogy.predict(examples, input, voters, similarity))
+}
+
+test "a stored input gets its stored outputs and no others" (
+  store: Store,
+  voters: Voters,
+  similarity: Similarity,
+) {
+  examples = widened(store)
+  for example in examples {
+    stored = examples.filter(other => other.input == example.input).map(other => other.output)
+    candidates = analogy.predict(examples, example.input, voters, similarity)
+    expect Set.of(candidates.map(candidate => candidate.output)) == Set.of(stored)
+  }
+}
