@@ -2,7 +2,7 @@
 
 pub module
 
-import ./proportion { counts_balance, explains, is_balanced, rebuild }
+import ./proportion { counts_balance, is_balanced, rebuild, rebuilds }
 import ./search
 import ./electorate
 import ./ranking
@@ -37,7 +37,7 @@ pub fn solve<T: Key + Copy + Owned>(
   claim if fails { max_solutions is not none }
   claim if succeeds {
     every solution in result {
-      explains(solution, first, second, third)
+      rebuilds(solution.pieces, first, second, third, solution.fourth)
         and is_balanced(first, second, third, solution.fourth)
     }
   }
@@ -71,10 +71,25 @@ pub fn predict<T: Key + Copy + Owned>(
   similarity: Similarity = :edits,
   max_solutions: Size? = none,
 ) -> List<Candidate<List<T>>> fails TooManySolutions {
+  claim if fails { max_solutions is not none }
+  claim if succeeds {
+    every candidate in result {
+      is_supported(candidate.output, candidate.votes, examples, input)
+    }
+  }
+
+  claim if succeeds {
+    every i in 1..result.size { result[i - 1].votes.size >= result[i].votes.size }
+  }
+
   var tally = Map<List<T>, List<Vote<List<T>>>>()
   for voter in electorate.choose(examples, input, voters, similarity) {
+    invariant every output, votes in tally { is_supported(output, votes, examples, input) }
+
     example = examples[voter.example]
     for solution in take solve(example.input, example.output, input, max_solutions: max_solutions) {
+      invariant every output, votes in tally { is_supported(output, votes, examples, input) }
+
       Solution { fourth, pieces } = take solution
       vote = Vote { example: voter.example, distance: voter.distance, pieces }
       tally.get_or_insert(fourth, []).push(vote)
@@ -82,6 +97,26 @@ pub fn predict<T: Key + Copy + Owned>(
   }
 
   ranking.rank(tally)
+}
+
+// Whether an output has a vote, and each vote is a true analogy from one of the examples.
+spec fn is_supported<T: Equal + Copy + Owned>(
+  output: [T],
+  votes: [Vote<List<T>>],
+  examples: [Example<List<T>>],
+  input: [T],
+) -> Bool {
+  votes.size > 0 and every vote in votes {
+    vote.example < examples.size
+      and rebuilds(
+        vote.pieces,
+        examples[vote.example].input,
+        examples[vote.example].output,
+        input,
+        output,
+      )
+      and is_balanced(examples[vote.example].input, examples[vote.example].output, input, output)
+  }
 }
 
 // Does what `solve` does, for texts. Each Char is a symbol, so none is ever cut in two.
@@ -114,7 +149,7 @@ fn checked<T: Equal + Copy + Owned>(
   second: [T],
   third: [T],
 ) -> Solution<List<T>> {
-  claim explains(result, first, second, third)
+  claim rebuilds(result.pieces, first, second, third, result.fourth)
   claim is_balanced(first, second, third, result.fourth)
 
   if rebuild(pieces, :first) != first

@@ -56,17 +56,17 @@ pub proof fn counts_balance<T: Copy + Owned>(pieces: [Piece<List<T>>], symbol: T
   if pieces.size > 0 { counts_balance(pieces[..pieces.size - 1], symbol) }
 }
 
-// Whether a solution's pieces rebuild the three given sequences and its own fourth.
-pub spec fn explains<T: Equal + Copy + Owned>(
-  solution: Solution<List<T>>,
+pub spec fn rebuilds<T: Equal + Copy + Owned>(
+  pieces: [Piece<List<T>>],
   first: [T],
   second: [T],
   third: [T],
+  fourth: [T],
 ) -> Bool {
-  joined(solution.pieces, :first) == first
-    and joined(solution.pieces, :second) == second
-    and joined(solution.pieces, :third) == third
-    and joined(solution.pieces, :fourth) == solution.fourth
+  joined(pieces, :first) == first
+    and joined(pieces, :second) == second
+    and joined(pieces, :third) == third
+    and joined(pieces, :fourth) == fourth
 }
 
 pub spec fn is_balanced<T: Copy + Owned>(first: [T], second: [T], third: [T], fourth: [T]) -> Bool {

@@ -20,6 +20,13 @@ fn standing<S>(votes: [Vote<S>]) -> (Int, Int, Int) {
 
 // Returns a candidate for each output, best first.
 pub fn rank<S: Key + Copy + Owned>(take tally: Map<S, List<Vote<S>>>) -> List<Candidate<S>> {
+  claim result.size == (old tally).size
+  claim every candidate in result {
+    identical((old tally).get(candidate.output), some(candidate.votes))
+  }
+
+  claim every i in 1..result.size { result[i - 1].votes.size >= result[i].votes.size }
+
   var candidates = List<Candidate<S>>()
   for output, votes in take tally { candidates.push(Candidate { output, rank: 1, votes }) }
 
