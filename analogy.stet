@@ -135,6 +135,31 @@ pub fn solve_text(
   })
 }
 
+// Does what `predict` does, for texts.
+pub fn predict_text(
+  examples: [Example<Text>],
+  input: Str,
+  voters: VoterCount = default_voters,
+  similarity: Similarity = :edits,
+  max_solutions: Size? = none,
+) -> List<Candidate<Text>> fails TooManySolutions {
+  spelled = examples.map(example => Example<List<Char>> {
+    input: example.input.char_list(),
+    output: example.output.char_list(),
+  })
+
+  candidates = predict(spelled, input.char_list(), voters, similarity, max_solutions)
+  candidates.map(candidate => Candidate<Text> {
+    output: Text.from_chars(candidate.output),
+    rank: candidate.rank,
+    votes: candidate.votes.map(text_vote),
+  })
+}
+
+fn text_vote(vote: Vote<List<Char>>) -> Vote<Text> {
+  Vote { example: vote.example, distance: vote.distance, pieces: vote.pieces.map(text_piece) }
+}
+
 fn text_piece(piece: Piece<List<Char>>) -> Piece<Text> {
   match piece {
     :carried(x, y) => :carried(Text.from_chars(x), Text.from_chars(y))

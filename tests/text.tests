@@ -1,6 +1,6 @@
-// Solves proportions between texts, as a user of the package would.
+// Solves and predicts with texts, as a user of the package would.
 
-import analogy { Piece, Term }
+import analogy { Example, Piece, Term, TooManySolutions, Vote }
 
 fn fourths(first: Str, second: Str, third: Str) -> List<Text> {
   analogy.solve_text(first, second, third).map(solution => solution.fourth).sorted()
@@ -23,9 +23,7 @@ test "a character of several bytes is one symbol" {
 
 test "the options are passed on" {
   expect analogy.solve_text("walk", "walked", "talk", extra_pieces: 1).size == 5
-  expect analogy.solve_text("", "a", "b", max_solutions: 1) fails analogy.TooManySolutions {
-    limit: 1,
-  }
+  expect analogy.solve_text("", "a", "b", max_solutions: 1) fails TooManySolutions { limit: 1 }
 }
 
 type Short = Text where it.size <= 4
@@ -55,5 +53,67 @@ test "a proportion that's made from pieces is solved, in no more pieces" (parts:
   for solution in solutions {
     expect Term.all.map(term => joined(solution.pieces, term))
       == [first, second, third, solution.fourth]
+  }
+}
+
+fn examples(pairs: [(Str, Str)]) -> List<Example<Text>> {
+  pairs.map(((input, output)) => Example<Text> { input, output })
+}
+
+fn verbs() -> List<Example<Text>> {
+  examples([
+    ("walk", "walked"),
+    ("jump", "jumped"),
+    ("go", "went"),
+    ("marry", "married"),
+    ("hurry", "hurried"),
+    ("bake", "baked"),
+  ])
+}
+
+test "a prediction comes with the analogies behind it" {
+  candidates = analogy.predict_text(verbs(), "carry")
+  expect (candidates[0].output, candidates[0].rank) == ("carried", 1)
+  expect candidates[0].votes == [
+    Vote<Text> {
+      example: 3,
+      distance: 1,
+      pieces: [:carried("marr", "carr"), :exchanged("y", "ied")],
+    },
+    Vote<Text> {
+      example: 4,
+      distance: 2,
+      pieces: [:carried("hurr", "carr"), :exchanged("y", "ied")],
+    },
+  ]
+}
+
+test "an irregular form that's stored isn't outvoted" {
+  expect analogy.predict_text(verbs(), "go", voters: 6).map(candidate => candidate.output)
+    == ["went"]
+}
+
+test "nothing is predicted when no example fits" {
+  expect analogy.predict_text([], "walk").is_empty()
+  expect analogy.predict_text(examples([("go", "went"), ("cry", "cried")]), "walk").is_empty()
+}
+
+test "examples that disagree equally tie, until one is stored twice" {
+  pairs = [("sing", "sang"), ("ping", "pinged"), ("ping", "pinged")]
+  tied = analogy.predict_text(examples(pairs[..2]), "ring")
+  expect tied.map(candidate => (candidate.rank, candidate.output)) == [(1, "rang"), (1, "ringed")]
+
+  decided = analogy.predict_text(examples(pairs), "ring")
+  expect decided.map(candidate => (candidate.rank, candidate.output))
+    == [(1, "ringed"), (2, "rang")]
+}
+
+test "a prediction's options are passed on" {
+  expect analogy.predict_text(verbs(), "bump", voters: 1).size == 1
+  expect analogy.predict_text(verbs(), "bank", voters: 1, similarity: :ending)[0].output == "banked"
+  expect analogy.predict_text(verbs(), "bank", voters: 1, similarity: :beginning)[0].output
+    == "bankd"
+  expect analogy.predict_text(examples([("", "a")]), "b", max_solutions: 1) fails TooManySolutions {
+    limit: 1,
   }
 }
