@@ -1,0 +1,46 @@
+// Runs the package at the sizes that README.md speaks of, and prints how long each took.
+import analogy { Example }
+import random
+
+fn letters(edit rng: random.Rng, size: Size) -> Text {
+  var text = ""
+  for _ in 0..size { text.push_char(Char(u8(Int('a') + rng.below(26)))) }
+  text
+}
+
+fn timed(name: Str, is_right: fn() -> Bool fails analogy.TooManySolutions) {
+  start = Clock.monotonic()
+  if not is_right() { panic("a large input got a wrong answer") }
+  Console.print("{name}: {Clock.monotonic() - start}")
+}
+
+fn main() {
+  var rng = random.new(1)
+  (x, y) = (letters(edit rng, 500), letters(edit rng, 500))
+  timed("sequences of 1,000 symbols", () => {
+    solutions = analogy.solve_text("{x}A{y}", "{x}B{y}", "<{x}A{y}>")
+    solutions.map(solution => solution.fourth) == ["<{x}B{y}>"]
+  })
+
+  // The four dashes can go anywhere among 32 symbols, which makes 36 choose 4 ways.
+  timed("58,905 tied solutions", () => {
+    solutions = analogy.solve_text("abcde", "a-b-c-d-e", x[..32].upper_ascii())
+    solutions.size == 58_905 and Set.of(solutions.map(solution => solution.fourth)).size == 58_905
+  })
+
+  var examples = List<Example<Text>>()
+  for _ in 0..100_000 {
+    input = letters(edit rng, 10)
+    examples.push(Example { output: "{input}-2", input })
+  }
+
+  timed("a prediction from 100,000 examples", () => {
+    analogy.predict_text(examples, "lighthouse").map(candidate => candidate.output)
+      == ["lighthouse-2"]
+  })
+
+  // Here every example is equally close, so all of them vote.
+  timed("100,000 votes", () => {
+    analogy.predict_text(examples, "0123456789").map(candidate => candidate.votes.size) == [100_000]
+  })
+}
