@@ -11,5 +11,11 @@
 3. An answer with fewer pieces ranks higher, and no answer is given more pieces than it needs.
 4. Tied answers and tied candidates are all reported, each of them once.
 5. I get no answer when no proportion fits, and I do get one when a proportion does.
-6. Every vote comes from one of my examples, by an analogy that I can see, and no closer example that fits is left out.
+6. Every vote comes from one of my examples, by an analogy that I can see, and no closer example that fits is left out. An input that I stored gets only the outputs that I stored for it.
 7. The order in which I stored my examples never changes a candidate's votes or its rank.
+
+## Other rules
+- An example that's stored twice votes twice.
+- Three empty sequences have one solution, which is empty and has no pieces. Otherwise no piece is empty in all four sequences, and the two kinds alternate.
+- Symbols that both sides of an exchange start or end with go in the carried piece beside it, if there is one. So walk to walked reads as adding "ed".
+- A vote's distance under `:ending` or `:beginning` is the number of the new input's symbols that lie outside the shared part.
