@@ -54,6 +54,16 @@ test "the limit stops a search that has billions of ties" {
   ) fails TooManySolutions { .. }
 }
 
+// An exchange shares no symbol at its start or end that a piece beside it could have carried.
+fn expect_narrow_exchanges(pieces: [Piece<List<Letter>>]) {
+  for at, piece in pieces {
+    :exchanged(from, to) = piece else continue
+    if from.is_empty() or to.is_empty() { continue }
+    expect at == 0 or from.first() != to.first()
+    expect at == pieces.size - 1 or from.last() != to.last()
+  }
+}
+
 fn expect_as_model(first: [Letter], second: [Letter], third: [Letter]) {
   all = model.solutions(first, second, third)
   fewest = all.values().min() else 0
@@ -65,6 +75,7 @@ fn expect_as_model(first: [Letter], second: [Letter], third: [Letter]) {
     expect solutions.map(solution => solution.pieces.size) == expected.values().sorted()
     expect Map.of(solutions, solution => (solution.fourth, solution.pieces.size)) == expected
     for solution in solutions {
+      expect_narrow_exchanges(solution.pieces)
       for letter in Letter.all {
         expect (first + solution.fourth).count(x => x == letter)
           == (second + third).count(x => x == letter)
