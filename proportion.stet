@@ -28,11 +28,7 @@ pub fn rebuild<T: Copy + Owned>(pieces: [Piece<List<T>>], term: Term) -> List<T>
   claim result == joined(pieces, term)
 
   var sequence = List<T>()
-  for at, piece in pieces {
-    invariant sequence == joined(pieces[..at], term)
-
-    sequence.extend(piece.part(term))
-  }
+  for piece in pieces { sequence.extend(piece.part(term)) }
 
   sequence
 }
