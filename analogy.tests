@@ -1,3 +1,4 @@
+import random
 import ./tests/model { Letter, Word }
 
 test "walk is to walked as talk is to talked" {
@@ -95,4 +96,38 @@ test "every small proportion has exactly the model's solutions" {
 
 test "so does a longer one" (first: Word, second: Word, third: Word) {
   expect_as_model(first, second, third)
+}
+
+fn expect_best_as_model(first: [Letter], second: [Letter], third: [Letter]) {
+  solutions = solve(first, second, third)
+  best = model.best(first, second, third) else {
+    expect solutions.is_empty()
+    return
+  }
+
+  expect solutions.map(solution => solution.pieces.size)
+    == List.filled(best.fourths.size, best.pieces)
+  expect Set.of(solutions.map(solution => solution.fourth)) == best.fourths
+  for solution in solutions { expect_narrow_exchanges(solution.pieces) }
+}
+
+test "unrelated words of up to 12 letters have exactly the best solutions" (seed: u32) {
+  var rng = random.new(seed)
+  first = model.random_word(edit rng, 12)
+  second = model.random_word(edit rng, 12)
+  expect_best_as_model(first, second, model.random_word(edit rng, 12))
+}
+
+test "so do words of up to 24 letters that are made to fit" (seed: u32) {
+  var rng = random.new(seed)
+  var first = List<Letter>(), second = List<Letter>(), third = List<Letter>()
+  for _ in 0..6 {
+    (x, y) = (model.random_word(edit rng, 4), model.random_word(edit rng, 4))
+    is_carried = rng.chance(0.5)
+    first.extend(x)
+    second.extend(if is_carried { x } else { y })
+    third.extend(if is_carried { y } else { x })
+  }
+
+  expect_best_as_model(first, second, third)
 }

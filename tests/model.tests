@@ -1,5 +1,7 @@
 // A slow solver that follows the definition of a proportion, and shares no code with the package.
 
+import random
+
 // With few symbols and short words, generated triples often fit, and often in several ways.
 pub type Letter = a | b | c
 pub type Word = List<Letter> where it.size <= 5
@@ -50,6 +52,98 @@ fn add_piece(edit found: Map<List<Letter>, Int>, piece: [Letter], rest: Map<List
     edit fewest = found.get_or_insert(piece + ending, pieces + 1)
     fewest = min(fewest, pieces + 1)
   }
+}
+
+// The fourth sequences that need the fewest pieces, and how many that is.
+pub data Best { pieces: Int, fourths: Set<List<Letter>> }
+
+// What's left of the three sequences, by their sizes, and whether the current piece is carried.
+type Left = (Int, Int, Int, Bool)
+
+// Finds only the best solutions, a symbol at a time, and so is quick enough for long words.
+pub fn best(first: [Letter], second: [Letter], third: [Letter]) -> Best? {
+  if first.size + second.size + third.size == 0 { return Best { pieces: 0, fourths: Set.of([[]]) } }
+
+  var known = Map<Left, Best?>(), found: Best? = none
+  for is_carried in [true, false] {
+    keep_better(edit found, best_from(edit known, first, second, third, is_carried), 1, [])
+  }
+
+  found
+}
+
+// The best ways to go on in the current piece, for at least a symbol. It counts the later pieces.
+fn best_from(
+  edit known: Map<Left, Best?>,
+  first: [Letter],
+  second: [Letter],
+  third: [Letter],
+  is_carried: Bool,
+) -> Best? {
+  left: Left = (first.size, second.size, third.size, is_carried)
+  if left is (0, 0, 0, _) { return Best { pieces: 0, fourths: Set.of([[]]) } }
+  if known.get(left) is some(answer) { return answer }
+
+  var found: Best? = none
+  for next in [true, false] {
+    added = Int(next != is_carried)
+    if is_carried and first.size > 0 and first.first() == second.first() {
+      keep_better(
+        edit found,
+        best_from(edit known, first[1..], second[1..], third, next),
+        added,
+        [],
+      )
+    }
+
+    if not is_carried and first.size > 0 and first.first() == third.first() {
+      keep_better(
+        edit found,
+        best_from(edit known, first[1..], second, third[1..], next),
+        added,
+        [],
+      )
+    }
+
+    if is_carried and third.size > 0 {
+      keep_better(
+        edit found,
+        best_from(edit known, first, second, third[1..], next),
+        added,
+        third[..1],
+      )
+    }
+
+    if not is_carried and second.size > 0 {
+      keep_better(
+        edit found,
+        best_from(edit known, first, second[1..], third, next),
+        added,
+        second[..1],
+      )
+    }
+  }
+
+  known[left] = found
+  found
+}
+
+fn keep_better(edit found: Best?, rest: Best?, added: Int, start: [Letter]) {
+  ending = rest else return
+  pieces = ending.pieces + added
+  if found is none or (found is some(known) and pieces < known.pieces) {
+    found = Best { pieces, fourths: Set() }
+  }
+
+  if edit found is some(known) and known.pieces == pieces {
+    for fourth in ending.fourths { known.fourths.add(start + fourth) }
+  }
+}
+
+pub fn random_word(edit rng: random.Rng, longest: Int) -> List<Letter> {
+  var word = List<Letter>()
+  for _ in 0..rng.below(longest + 1) { word.push(Letter.all[rng.below(Letter.all.size)]) }
+  word
 }
 
 pub fn edit_distance(a: [Letter], b: [Letter]) -> Int {
