@@ -147,9 +147,20 @@ pub fn random_word(edit rng: random.Rng, longest: Int) -> List<Letter> {
 }
 
 pub fn edit_distance(a: [Letter], b: [Letter]) -> Int {
+  var known = Map<(Int, Int), Int>()
+  edits(edit known, a, b)
+}
+
+fn edits(edit known: Map<(Int, Int), Int>, a: [Letter], b: [Letter]) -> Int {
   if a.is_empty() or b.is_empty() { return a.size + b.size }
-  replaced = edit_distance(a[1..], b[1..]) + Int(a[0] != b[0])
-  min(replaced, 1 + min(edit_distance(a[1..], b), edit_distance(a, b[1..])))
+  if known.get((a.size, b.size)) is some(answer) { return answer }
+
+  replaced = edits(edit known, a[1..], b[1..]) + Int(a[0] != b[0])
+  deleted = edits(edit known, a[1..], b) + 1
+  inserted = edits(edit known, a, b[1..]) + 1
+  fewest = min(replaced, min(deleted, inserted))
+  known[(a.size, b.size)] = fewest
+  fewest
 }
 
 // Returns the fewest symbols to drop from the end of `input`, so that `stored` begins with the

@@ -1,6 +1,6 @@
 // Compares predictions with a plain reading of the rules in README.md.
 
-import analogy { Candidate, Example, Similarity, Term }
+import analogy { Candidate, Example, Similarity, Term, VoterCount }
 import random
 import ./model { Letter }
 
@@ -26,18 +26,22 @@ fn model_ballots(
   similarity: Similarity,
 ) -> List<Ballot> {
   is_stored = examples.any(example => example.input == input)
-  fitting =
-    examples.filter(example => not model.solutions(example.input, example.output, input).is_empty())
+  fitting = examples
+    .filter(example => model.best(example.input, example.output, input) is not none)
+    .map(example => distance(similarity, example.input, input))
 
   var ballots = List<Ballot>()
   for at, example in examples {
     own = distance(similarity, example.input, input)
-    closer = fitting.count(other => distance(similarity, other.input, input) < own)
-    may_vote = if is_stored { example.input == input } else { closer < voters }
-    solutions = model.solutions(example.input, example.output, input)
-    for output, pieces in solutions {
-      if may_vote and pieces == solutions.values().min() {
-        ballots.push(Ballot { output, example: at, distance: own, pieces })
+    may_vote = if is_stored {
+      example.input == input
+    } else {
+      fitting.count(other => other < own) < voters
+    }
+
+    if may_vote and model.best(example.input, example.output, input) is some(best) {
+      for output in best.fourths {
+        ballots.push(Ballot { output, example: at, distance: own, pieces: best.pieces })
       }
     }
   }
@@ -56,13 +60,12 @@ fn widened(store: Store) -> List<Example<List<Letter>>> {
   store.map(example => Example<List<Letter>> { input: example.input, output: example.output })
 }
 
-test "votes and ranks are the model's" (
-  store: Store,
-  input: Word,
-  voters: Voters,
+fn expect_as_model(
+  examples: [Example<List<Letter>>],
+  input: [Letter],
+  voters: VoterCount,
   similarity: Similarity,
 ) {
-  examples = widened(store)
   expected = model_ballots(examples, input, voters, similarity).group_by(ballot => ballot.output)
   candidates = analogy.predict(examples, input, voters, similarity)
 
@@ -70,7 +73,7 @@ test "votes and ranks are the model's" (
   expect Set.of(candidates.map(candidate => candidate.output)) == Set.of(expected.keys())
   expect candidates.map(candidate => candidate.rank).is_sorted()
   for candidate in candidates {
-    ballots = try expected.get(candidate.output)
+    ballots = expected.get(candidate.output) else panic("the outputs are the same")
     expect candidate.rank == 1 + expected.count((_, others) => beats(others, ballots))
     expect candidate.votes.map(vote => (Int(vote.distance), Int(vote.example), vote.pieces.size))
       == ballots.map(ballot => (ballot.distance, ballot.example, ballot.pieces)).sorted()
@@ -81,6 +84,41 @@ test "votes and ranks are the model's" (
         == [example.input, example.output, input, candidate.output]
     }
   }
+}
+
+test "votes and ranks are the model's" (
+  store: Store,
+  input: Word,
+  voters: Voters,
+  similarity: Similarity,
+) {
+  expect_as_model(widened(store), input, voters, similarity)
+}
+
+fn random_store(edit rng: random.Rng, size: Int, longest: Int) -> List<Example<List<Letter>>> {
+  var examples = List<Example<List<Letter>>>()
+  for _ in 0..size {
+    input = model.random_word(edit rng, longest)
+    examples.push(Example { input, output: model.random_word(edit rng, longest) })
+  }
+
+  examples
+}
+
+// About half of these inputs are stored, anywhere in the list.
+test "so are they with up to 100 examples and 30 voters" (seed: u32, similarity: Similarity) {
+  var rng = random.new(seed)
+  size = rng.below(101)
+  examples = random_store(edit rng, size, 5)
+  input = model.random_word(edit rng, 5)
+  expect_as_model(examples, input, 1 + rng.below(30), similarity)
+}
+
+test "so are they when the examples are far from the input" (seed: u32, similarity: Similarity) {
+  var rng = random.new(seed)
+  examples = random_store(edit rng, 12, 3)
+  input = model.random_word(edit rng, 30)
+  expect_as_model(examples, input, 1 + rng.below(6), similarity)
 }
 
 fn results(candidates: [Candidate<List<Letter>>]) -> Map<List<Letter>, (Int, Int)> {

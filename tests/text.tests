@@ -1,6 +1,6 @@
 // Solves and predicts with texts, as a user of the package would.
 
-import analogy { Example, Piece, Term, TooManySolutions, Vote }
+import analogy { Example, Piece, Similarity, Term, TooManySolutions, Vote }
 
 fn fourths(first: Str, second: Str, third: Str) -> List<Text> {
   analogy.solve_text(first, second, third).map(solution => solution.fourth).sorted()
@@ -116,4 +116,31 @@ test "a prediction's options are passed on" {
   expect analogy.predict_text(examples([("", "a")]), "b", max_solutions: 1) fails TooManySolutions {
     limit: 1,
   }
+}
+
+test "the only example that fits votes, however far away it is" {
+  far = "x".repeat(300)
+  candidates = analogy.predict_text(
+    examples([("go", "went"), (far, "{far}s")]),
+    "cat",
+    3,
+    each(Similarity.all),
+  )
+  expect candidates.map(candidate => candidate.output) == ["cats"]
+}
+
+test "a stored input is found at the end of a long list" {
+  var store = List.filled(1000, Example<Text> { input: "do", output: "doed" })
+  store.push(Example { input: "go", output: "went" })
+  expect analogy.predict_text(store, "go").map(candidate => candidate.output) == ["went"]
+}
+
+test "ranks go on past a tie" {
+  var store = List<Example<Text>>()
+  for (ending, votes) in [("a", 1), ("b", 3), ("c", 2), ("d", 4), ("e", 3)] {
+    store.grow_by(votes, Example { input: "x", output: "x{ending}" })
+  }
+
+  expect analogy.predict_text(store, "y").map(candidate => (candidate.rank, candidate.output))
+    == [(1, "yd"), (2, "yb"), (2, "ye"), (4, "yc"), (5, "ya")]
 }
