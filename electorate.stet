@@ -13,7 +13,7 @@ pub type VoterCount = Int where it >= 1
 
 // Returns the `wanted` closest examples that fit the input, closest first. Any that are as close as
 // the last of those vote too, since to pick among them would make the order of the examples matter.
-pub fn choose<T: Equal + Owned>(
+pub fn choose<T: Equal + Copy + Owned>(
   examples: [Example<List<T>>],
   input: [T],
   wanted: VoterCount,

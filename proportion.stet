@@ -65,6 +65,23 @@ pub spec fn rebuilds<T: Equal + Copy + Owned>(
     and joined(pieces, :fourth) == fourth
 }
 
+// Any pieces at all, so that a claim can speak of the ways to cut that the code didn't return.
+pub spec data Cutting<T> { pieces: List<Piece<List<T>>> }
+
+// The three given sequences, as claims speak of them.
+pub spec data Puzzle<T> { first: List<T>, second: List<T>, third: List<T> }
+
+// Whether the pieces rebuild the three given sequences, whatever they make of the fourth.
+pub spec fn Puzzle.is_cut_by<T: Equal + Copy + Owned>(self, pieces: [Piece<List<T>>]) -> Bool {
+  joined(pieces, :first) == @first
+    and joined(pieces, :second) == @second
+    and joined(pieces, :third) == @third
+}
+
+pub spec fn Puzzle.has_solution<T: Equal + Copy + Owned>(self) -> Bool {
+  any cutting: Cutting<T> { @is_cut_by(cutting.pieces) }
+}
+
 pub spec fn is_balanced<T: Copy + Owned>(first: [T], second: [T], third: [T], fourth: [T]) -> Bool {
   every symbol: T {
     first.count_of(symbol) + fourth.count_of(symbol)

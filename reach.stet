@@ -1,10 +1,18 @@
 // Works out whether a proportion can be completed, and in how many pieces, without building any
 // solution.
 
+part proofs/dealing
+
+import ./proportion { Cutting, Piece, Puzzle, joined }
+
 // Returns whether some fourth sequence completes the proportion. That's so exactly when the symbols
 // of `first` can be dealt into two hands, of which one appears in order in `second` and the other
 // in `third`.
-pub fn is_solvable<T: Equal>(first: [T], second: [T], third: [T]) -> Bool {
+pub fn is_solvable<T: Equal + Copy + Owned>(first: [T], second: [T], third: [T]) -> Bool {
+  spec puzzle = Puzzle<T> { first, second, third }
+  claim result == puzzle.has_solution()
+
+  proof solvable_when_dealt(puzzle)
   too_many = third.size + 1
 
   // needed[j] is the shortest start of `third` that, with second[..j], covers the symbols so far.
@@ -13,19 +21,36 @@ pub fn is_solvable<T: Equal>(first: [T], second: [T], third: [T]) -> Bool {
   // past_next[k] is the position just past the current symbol's first copy in third[k..].
   var past_next = List.filled(too_many + 1, too_many)
 
-  for symbol in first {
+  for i, symbol in first {
+    invariant needed.size == second.size + 1 and past_next.size == too_many + 1
+    invariant past_next[third.size] == too_many and past_next[too_many] == too_many
+    invariant every j in 0..needed.size { needed[j] == third_needed(puzzle, i, j) }
+    invariant needed[second.size] < too_many
+
     for k in reverse 0..third.size {
+      invariant past_next.size == too_many + 1
+      invariant every from in k..too_many + 1 { past_next[from] == past(third, symbol, from) }
+
       past_next[k] = if third[k] == symbol { k + 1 } else { past_next[k + 1] }
     }
 
     var by_second = too_many
-    for j in 0..=second.size {
+    for j in 0..second.size + 1 {
+      invariant needed.size == second.size + 1
+      invariant every done in 0..j { needed[done] == third_needed(puzzle, i + 1, done) }
+      invariant every left in j..needed.size { needed[left] == third_needed(puzzle, i, left) }
+      invariant j > second.size or by_second == needed_by_second(puzzle, i, j)
+
+      proof next_needed(puzzle, i, j)
       before = needed[j]
       needed[j] = min(by_second, past_next[before])
       if j < second.size and second[j] == symbol { by_second = before }
     }
 
-    if needed[second.size] == too_many { return false }
+    if needed[second.size] == too_many {
+      proof fewer_can_be_dealt(puzzle, i + 1, first.size, second.size, third.size)
+      return false
+    }
   }
 
   true
@@ -102,7 +127,12 @@ pub type Reach { pub readonly budget: Int, layers: List<Layer> }
 
 // Returns tables for as many pieces as the best solution has and `extra_pieces` more, or none if
 // there's no solution.
-pub fn Reach.of<T: Equal>(first: [T], second: [T], third: [T], extra_pieces: Size = 0) -> Reach? {
+pub fn Reach.of<T: Equal + Copy + Owned>(
+  first: [T],
+  second: [T],
+  third: [T],
+  extra_pieces: Size = 0,
+) -> Reach? {
   if not is_solvable(first, second, third) { return none }
 
   var reach = Reach { budget: 0, layers: [] }
