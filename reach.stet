@@ -1,9 +1,10 @@
 // Works out whether a proportion can be completed, and in how many pieces, without building any
 // solution.
 
-part proofs/dealing
+part proofs/dealing, proofs/tables
 
 import ./proportion { Cutting, Piece, Puzzle, joined }
+import ./walk { finishes, finishes_in, swapped }
 
 // Returns whether some fourth sequence completes the proportion. That's so exactly when the symbols
 // of `first` can be dealt into two hands, of which one appears in order in `second` and the other
@@ -76,6 +77,20 @@ pub fn Point.switched(self) -> Point {
   }
 }
 
+// The puzzle as a piece of this kind sees it, with what it matches second and what it copies third.
+pub spec fn Kind.facing<T>(self, puzzle: Puzzle<T>) -> Puzzle<T> {
+  if self is :carried { puzzle } else { swapped(puzzle) }
+}
+
+pub spec fn Point.is_inside<T>(self, puzzle: Puzzle<T>) -> Bool {
+  walk.is_inside(@kind.facing(puzzle), @first, @matched, @copied)
+}
+
+// Whether the end can be reached from here, with at most `later` pieces after this one.
+pub spec fn Point.finishes<T: Equal>(self, puzzle: Puzzle<T>, later: Int) -> Bool {
+  finishes(@kind.facing(puzzle), @first, @matched, @copied, later)
+}
+
 // The points in one kind of piece from which the end can be reached. A piece can always copy more,
 // so if a point can finish, so can one that has copied less. It's therefore enough to keep a limit
 // on `copied` for each `first` (a row) and `matched` (a column), which takes quadratic space where
@@ -84,34 +99,110 @@ type Limits { columns: Size, cells: List<u32> }
 
 fn Limits.row(self, first: Size) -> [u32] { @cells[first * @columns..(first + 1) * @columns] }
 
-// Works out the limits for one kind of piece. `next` has those of the piece after it, if any.
-fn Limits.new<T: Equal>(first: [T], matched: [T], copied: [T], next: read Limits?) -> Limits {
+// Works out the limits for one kind of piece, which may have `later` others after it. `next` has
+// those of the piece after it, if any.
+fn Limits.new<T: Equal>(
+  first: [T],
+  matched: [T],
+  copied: [T],
+  next: read Limits?,
+  later: ProofOnly<Int>,
+) -> Limits {
+  spec puzzle = Puzzle<T> { first, second: matched, third: copied }
+  proved require if next is some(limits) {
+    later > 0 and limits.are_for(swapped(puzzle), later - 1)
+  } else {
+    later == 0
+  }
+
+  claim result.are_for(puzzle, later)
+
   columns = matched.size + 1
   var cells = List.filled((first.size + 1) * columns, u32(0))
 
   // The last piece copies all that's left.
   cells[cells.size - 1] = u32(copied.size + 1)
 
-  for i in reverse 0..=first.size {
+  spec blank = cells
+  for i in reverse 0..first.size + 1 {
+    invariant cells.size == blank.size
+    invariant every at in 0..i * columns { cells[at] == blank[at] }
+    invariant every at in i * columns..cells.size { cells[at] == true_cell(puzzle, at, later) }
+
     row = i * columns
+    spec before = cells
+    prove row + columns <= cells.size and (i == first.size) == (row + columns == cells.size)
 
     // Any other piece can end wherever the next can start. There, the two positions swap roles.
     if next is some(limits) {
       next_row = limits.row(i)
+      prove every k in 0..=copied.size {
+        next_row[k] == true_limit(swapped(puzzle), i, k, later - 1)
+      } by {
+        reads_limit(limits, swapped(puzzle), i, k, later - 1)
+      }
+
       var limit = next_row.size
       for j in 0..columns {
-        while limit > 0 and next_row[limit - 1] <= j { limit -= 1 }
+        invariant cells.size == before.size and 0 <= limit <= next_row.size
+        invariant every at in 0..cells.size {
+          cells[at]
+            == if row <= at < row + j {
+              ending_limit(puzzle, i, at - row, later, copied.size + 1)
+            } else {
+              before[at]
+            }
+        }
+
+        invariant every k in limit..next_row.size { next_row[k] <= j }
+
+        while limit > 0 and next_row[limit - 1] <= j {
+          invariant 0 <= limit <= next_row.size
+          invariant every k in limit..next_row.size { next_row[k] <= j }
+
+          limit -= 1
+        }
+
+        prove every k in 0..=copied.size { can_end(puzzle, i, j, k, later) == (j < next_row[k]) }
+        prove limit == 0 or can_end(puzzle, i, j, limit - 1, later)
+        prove limit == ending_limit(puzzle, i, j, later, copied.size + 1)
         cells[row + j] = u32(limit)
       }
     }
 
+    prove every at in row..row + columns {
+      cells[at] == ending_limit(puzzle, i, at - row, later, copied.size + 1)
+    } by {
+      prove if later == 0 and walk.is_at_end(puzzle, i, at - row, copied.size) {
+        can_end(puzzle, i, at - row, copied.size, later)
+      }
+    }
+
+    spec ended = cells
+
     // A piece can also match one more symbol before it ends.
     if i < first.size {
       for j, symbol in matched {
+        invariant cells.size == ended.size
+        invariant every at in 0..cells.size {
+          cells[at]
+            == if row <= at < row + j {
+              limit_by_cases(puzzle, i, at - row, later)
+            } else {
+              ended[at]
+            }
+        }
+
+        proof cell_at(puzzle, i + 1, j + 1, later)
         if symbol == first[i] {
           cells[row + j] = max(cells[row + j], cells[row + columns + j + 1])
         }
       }
+    }
+
+    prove every at in row..row + columns { cells[at] == true_cell(puzzle, at, later) } by {
+      cell_at(puzzle, i, at - row, later)
+      cell_by_cases(puzzle, i, at - row, later)
     }
   }
 
@@ -125,6 +216,26 @@ type Layer { carried: Limits, exchanged: Limits }
 // others after it, and the last layer stands for any later ones.
 pub type Reach { pub readonly budget: Int, layers: List<Layer> }
 
+// What `can_finish` reads from the tables.
+pub spec fn Reach.allows(self, point: Point, nth: Int) -> Bool {
+  if nth > @budget { return false }
+  layer = @layers.get(min(@budget - nth, @layers.size - 1)) else return false
+  limits = if point.kind is :carried { layer.carried } else { layer.exchanged }
+  limits.cells.get(point.first * limits.columns + point.matched) is some(limit)
+    and point.copied < limit
+}
+
+// Whether the tables allow just the points that can finish within the budget.
+pub spec fn Reach.is_exact<T: Equal>(self, puzzle: Puzzle<T>) -> Bool {
+  every point: Point {
+    every nth: Int {
+      if nth >= 1 and point.is_inside(puzzle) {
+        @allows(point, nth) == point.finishes(puzzle, @budget - nth)
+      }
+    }
+  }
+}
+
 // Returns tables for as many pieces as the best solution has and `extra_pieces` more, or none if
 // there's no solution.
 pub fn Reach.of<T: Equal + Copy + Owned>(
@@ -133,19 +244,43 @@ pub fn Reach.of<T: Equal + Copy + Owned>(
   third: [T],
   extra_pieces: Size = 0,
 ) -> Reach? {
+  spec puzzle = Puzzle<T> { first, second, third }
+  claim (result is not none) == puzzle.has_solution()
+  claim if result is some(reach) {
+    reach.is_exact(puzzle)
+      and finishes_in(puzzle, reach.budget - extra_pieces)
+      and not finishes_in(puzzle, reach.budget - extra_pieces - 1)
+  }
+
   if not is_solvable(first, second, third) { return none }
 
   var reach = Reach { budget: 0, layers: [] }
   while not Kind.all.any(kind => reach.can_finish(Point.start(kind), 1)) {
+    invariant reach.budget == reach.layers.size and reach.has_true_layers(puzzle)
+    invariant reach.is_exact(puzzle)
+    invariant not finishes_in(puzzle, reach.budget - 1)
+
     reach.add_layer(first, second, third)
     reach.budget += 1
+    proof true_layers_are_exact(reach, puzzle)
   }
 
+  spec fewest = reach.budget
+  prove finishes_in(puzzle, fewest)
   reach.budget += extra_pieces
   while reach.layers.size < reach.budget and not reach.is_settled() {
+    invariant reach.budget == fewest + extra_pieces and reach.has_true_layers(puzzle)
+
     reach.add_layer(first, second, third)
   }
 
+  proof if reach.layers.size < reach.budget {
+    last = reach.layers[reach.layers.size - 1]
+    equal_limits_gain_nothing(last.carried, puzzle, reach.layers.size - 2)
+    equal_limits_gain_nothing(last.exchanged, swapped(puzzle), reach.layers.size - 2)
+  }
+
+  proof true_layers_are_exact(reach, puzzle)
   reach
 }
 
@@ -155,16 +290,22 @@ fn Reach.is_settled(self) -> Bool {
 }
 
 fn Reach.add_layer<T: Equal>(edit self, first: [T], second: [T], third: [T]) {
+  spec puzzle = Puzzle<T> { first, second, third }
+  proved require @has_true_layers(puzzle)
+  claim @has_true_layers(puzzle)
+  claim @budget == old @budget and @layers.size == old @layers.size + 1
+
   last: read Layer? = @layers.last()
   @layers.push(Layer {
-    carried: Limits.new(first, second, third, last?.exchanged),
-    exchanged: Limits.new(first, third, second, last?.carried),
+    carried: Limits.new(first, second, third, last?.exchanged, proof_only(@layers.size)),
+    exchanged: Limits.new(first, third, second, last?.carried, proof_only(@layers.size)),
   })
 }
 
 // Returns whether a solution within the budget goes on from a point in its nth piece.
 pub fn Reach.can_finish(self, point: Point, nth: Int) -> Bool {
   require nth >= 1
+  claim result == @allows(point, nth)
 
   if nth > @budget { return false }
   layer = @layers[min(@budget - nth, @layers.size - 1)]
