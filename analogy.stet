@@ -2,7 +2,7 @@
 
 pub module
 
-import ./proportion { counts_balance, is_balanced, rebuild, rebuilds }
+import ./proportion { Puzzle, counts_balance, is_balanced, rebuild, rebuilds }
 import ./search
 import ./electorate
 import ./ranking
@@ -167,13 +167,16 @@ fn text_piece(piece: Piece<List<Char>>) -> Piece<Text> {
   }
 }
 
-// Nothing else trusts the search, so it can be changed without a proof.
+// The search is proved to pass this check. It still runs, for the kinds of symbol that the proofs
+// aren't checked with.
 fn checked<T: Equal + Copy + Owned>(
   take pieces: List<Piece<List<T>>>,
   first: [T],
   second: [T],
   third: [T],
 ) -> Solution<List<T>> {
+  proved require Puzzle<T> { first, second, third }.is_cut_by(pieces)
+  claim never panics
   claim rebuilds(result.pieces, first, second, third, result.fourth)
   claim is_balanced(first, second, third, result.fourth)
 

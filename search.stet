@@ -5,9 +5,12 @@
 // same thing together. Each solution is therefore found once. It only steps where the Reach says
 // that the end can be reached, so there are no dead ends either.
 
-import ./cuts { Cut }
-import ./proportion { Piece }
+part proofs/paths
+
+import ./cuts { Cut, are_cuts, is_piece }
+import ./proportion { Piece, Puzzle }
 import ./reach { Kind, Point, Reach }
+import ./walk
 
 // A proportion has more solutions than the caller allowed. Returning just some would hide ties.
 pub data TooManySolutions { limit: Size }
@@ -30,14 +33,22 @@ fn Path.start(kind: Kind) -> Path {
 }
 
 fn Path.cuts(self) -> List<Cut> {
+  claim result == listed(@trail)
+
   var found = [@trail.cut].list(), rest = @trail.earlier
   while rest is some(trail) {
+    invariant listed(@trail)
+      == (if rest is some(earlier) { listed(earlier) } else { [] }) + found.reversed()
+
     found.push(trail.cut)
     rest = trail.earlier
   }
 
   found.reversed()
 }
+
+// The paths that have spelled the same start of a fourth sequence.
+type Branch<T> { paths: List<Path>, spelled: ProofOnly<List<T>> }
 
 type Search<T> { first: [T], second: [T], third: [T], reach: Reach }
 
@@ -49,22 +60,41 @@ pub fn find_all<T: Key + Copy + Owned>(
   extra_pieces: Size,
   max_solutions: Size?,
 ) -> List<List<Piece<List<T>>>> {
+  spec puzzle = Puzzle<T> { first, second, third }
+  claim if succeeds {
+    every pieces in result { puzzle.is_cut_by(pieces) }
+  }
+
   reach = Reach.of(first, second, third, extra_pieces) else return []
   search = Search { first, second, third, reach }
 
   var found = List<List<Piece<List<T>>>>()
+  starts = Kind.all.map(Path.start).filter(path => search.can_finish(path))
+  prove search.are_live(starts, []) by {
+    prove every path in starts { path.has_spelled(puzzle, []) } by { starts_truly(puzzle, path) }
+  }
 
-  // Each branch has the paths that have spelled the same start of a fourth sequence.
-  var branches = [Kind.all.map(Path.start).filter(path => search.can_finish(path))].list()
-  while branches.pop() is some(seeds) {
-    paths = search.spread(seeds)
+  var branches = [Branch<T> { paths: starts, spelled: proof_only([]) }].list()
+  while branches.pop() is some(branch) {
+    invariant every pieces in found { puzzle.is_cut_by(pieces) }
+    invariant every open in branches { search.are_live(open.paths, open.spelled) }
+
+    Branch { paths: seeds, spelled } = take branch
+    paths = search.spread(seeds, spelled)
     finished = paths.filter(path => search.is_end(path.point))
     if finished.min_by(path => path.pieces) is some(path) {
       if max_solutions is some(limit) and found.size >= limit { fail TooManySolutions { limit } }
-      found.push(cuts.to_pieces(path.cuts(), first, second, third))
+
+      prove search.is_live(path, spelled)
+      proof unfold path.has_spelled(puzzle, spelled)
+      found.push(cuts.to_pieces(path.cuts(), first, second, third, spelled))
     }
 
-    for _, group in take search.spell_next(paths) { branches.push(group) }
+    for symbol, group in take search.spell_next(paths, spelled) {
+      invariant every open in branches { search.are_live(open.paths, open.spelled) }
+
+      branches.push(Branch { paths: group, spelled: proof_only(spelled + [symbol]) })
+    }
   }
 
   found
@@ -87,9 +117,19 @@ fn Search.is_end(self, point: Point) -> Bool {
 
 // Returns the best path to each point that can be reached without spelling another symbol, which
 // is by matching symbols of `first` and by starting new pieces.
-fn Search.spread<T: Equal>(self, take seeds: List<Path>) -> List<Path> {
+fn Search.spread<T: Equal>(
+  self,
+  take seeds: List<Path>,
+  spelled: ProofOnly<List<T>>,
+) -> List<Path> {
+  proved require @reach.is_exact(@puzzle()), @are_live(seeds, spelled)
+  claim @are_live(result, spelled)
+
   var best = Map<Point, Path>()
   while seeds.pop() is some(path) {
+    invariant @are_live(seeds, spelled)
+    invariant every point, known in best { known.point == point and @is_live(known, spelled) }
+
     point = path.point
     if best.get(point) is some(known) and known.pieces <= path.pieces { continue }
 
@@ -97,11 +137,13 @@ fn Search.spread<T: Equal>(self, take seeds: List<Path>) -> List<Path> {
     if @reach.can_finish(switched, path.pieces + 1) {
       trail = Frozen.of(Trail { cut: Cut.at(switched), earlier: path.trail })
       seeds.push(Path { point: switched, pieces: path.pieces + 1, trail })
+      proof switches_truly(@puzzle(), spelled, path, seeds[seeds.size - 1])
     }
 
     if @first.get(point.first) is some(symbol)
         and @matched(point.kind).get(point.matched) == symbol {
       next = Point { ..point, first: point.first + 1, matched: point.matched + 1 }
+      proof matches_truly(@puzzle(), spelled, path, next)
       if @reach.can_finish(next, path.pieces) { seeds.push(Path { ..path, point: next }) }
     }
 
@@ -112,11 +154,27 @@ fn Search.spread<T: Equal>(self, take seeds: List<Path>) -> List<Path> {
 }
 
 // Has each path copy one more symbol to the fourth sequence, and groups them by that symbol.
-fn Search.spell_next<T: Key + Copy + Owned>(self, take paths: List<Path>) -> Map<T, List<Path>> {
+fn Search.spell_next<T: Key + Copy + Owned>(
+  self,
+  take paths: List<Path>,
+  spelled: ProofOnly<List<T>>,
+) -> Map<T, List<Path>> {
+  proved require @reach.is_exact(@puzzle()), @are_live(paths, spelled)
+  claim every symbol, group in result { @are_live(group, spelled + [symbol]) }
+
   var groups = Map<T, List<Path>>()
   for path in take paths {
+    invariant every symbol, group in groups { @are_live(group, spelled + [symbol]) }
+
     point = path.point
     symbol = @copied(point.kind).get(point.copied) else continue
+    proof copies_truly(
+      @puzzle(),
+      spelled,
+      path,
+      Point { ..point, copied: point.copied + 1 },
+      symbol,
+    )
     next = Path { ..path, point: Point { ..point, copied: point.copied + 1 } }
     if @can_finish(next) { groups.get_or_insert(symbol, []).push(next) }
   }

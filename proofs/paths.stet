@@ -1,0 +1,102 @@
+// Why every path of the search is a true cutting of what it has spelled.
+
+part of search
+
+spec fn Search.puzzle(self) -> Puzzle<T> {
+  Puzzle { first: @first, second: @second, third: @third }
+}
+
+// The cuts, earliest first.
+spec fn listed(trail: Trail) -> [Cut] {
+  claim result.size >= 1
+
+  if trail.earlier is some(earlier) { listed(earlier) + [trail.cut] } else { [trail.cut] }
+}
+
+// Whether the path's cuts make true pieces as far as its point, and those spell `spelled`.
+spec fn Path.has_spelled<T: Equal>(self, puzzle: Puzzle<T>, spelled: [T]) -> Bool {
+  opaque
+
+  claim if result {
+    @point.is_inside(puzzle)
+      and @pieces >= 1
+      and spelled.size == @point.matched + @point.copied - @point.first
+  }
+
+  @trail.cut.kind == @point.kind
+    and listed(@trail).size == @pieces
+    and are_cuts(puzzle, spelled, listed(@trail), Cut.at(@point))
+}
+
+// The same of each path, which can also finish within the budget.
+spec fn Search.are_live<T: Equal>(self, paths: [Path], spelled: [T]) -> Bool {
+  every path in paths { @is_live(path, spelled) }
+}
+
+spec fn Search.is_live<T: Equal>(self, path: Path, spelled: [T]) -> Bool {
+  path.has_spelled(@puzzle(), spelled) and path.pieces <= @reach.budget
+}
+
+proof fn starts_truly<T: Equal>(puzzle: Puzzle<T>, path: Path) {
+  require path.point == Point.start(path.point.kind), path.pieces == 1
+  require path.trail.cut == Cut.at(path.point), path.trail.earlier is none
+  claim path.has_spelled(puzzle, [])
+
+  unfold path.has_spelled(puzzle, [])
+}
+
+proof fn switches_truly<T: Equal>(puzzle: Puzzle<T>, spelled: [T], path: Path, next: Path) {
+  require path.has_spelled(puzzle, spelled)
+  require next.point == path.point.switched(), next.pieces == path.pieces + 1
+  require next.trail.cut == Cut.at(next.point), identical(next.trail.earlier, some(path.trail))
+  claim next.has_spelled(puzzle, spelled)
+
+  unfold path.has_spelled(puzzle, spelled)
+  unfold next.has_spelled(puzzle, spelled)
+  prove listed(next.trail) == listed(path.trail) + [Cut.at(next.point)]
+}
+
+proof fn matches_truly<T: Equal>(puzzle: Puzzle<T>, spelled: [T], path: Path, next: Point) {
+  spec point = path.point
+
+  require path.has_spelled(puzzle, spelled),
+    walk.can_match(point.kind.facing(puzzle), point.first, point.matched)
+  require next.kind == point.kind, next.copied == point.copied
+  require next.first == point.first + 1, next.matched == point.matched + 1
+
+  claim Path { ..path, point: next }.has_spelled(puzzle, spelled)
+
+  unfold path.has_spelled(puzzle, spelled)
+  unfold Path { ..path, point: next }.has_spelled(puzzle, spelled)
+  prove is_piece(puzzle, spelled, path.trail.cut, Cut.at(point))
+  prove is_piece(puzzle, spelled, path.trail.cut, Cut.at(next))
+}
+
+proof fn copies_truly<T: Equal>(
+  puzzle: Puzzle<T>,
+  spelled: [T],
+  path: Path,
+  next: Point,
+  symbol: T,
+) {
+  spec point = path.point
+
+  require path.has_spelled(puzzle, spelled),
+    point.kind.facing(puzzle).third.get(point.copied) == symbol
+  require next.kind == point.kind, next.first == point.first
+  require next.matched == point.matched, next.copied == point.copied + 1
+
+  claim Path { ..path, point: next }.has_spelled(puzzle, spelled + [symbol])
+
+  unfold path.has_spelled(puzzle, spelled)
+  unfold Path { ..path, point: next }.has_spelled(puzzle, spelled + [symbol])
+  made = listed(path.trail)
+  prove every at in 1..made.size {
+    is_piece(puzzle, spelled + [symbol], made[at - 1], made[at])
+  } by {
+    prove is_piece(puzzle, spelled, made[at - 1], made[at])
+  }
+
+  prove is_piece(puzzle, spelled, path.trail.cut, Cut.at(point))
+  prove is_piece(puzzle, spelled + [symbol], path.trail.cut, Cut.at(next))
+}
