@@ -43,6 +43,12 @@ pub fn solve<T: Key + Copy + Owned>(
   }
 
   claim if succeeds {
+    every solution in result {
+      Puzzle<T> { first, second, third }.is_near_best(solution.pieces.size, extra_pieces)
+    }
+  }
+
+  claim if succeeds {
     every i in 0..result.size {
       every j in 0..i { result[j].pieces.size <= result[i].pieces.size }
     }

@@ -82,6 +82,17 @@ pub spec fn Puzzle.has_solution<T: Equal + Copy + Owned>(self) -> Bool {
   any cutting: Cutting<T> { @is_cut_by(cutting.pieces) }
 }
 
+// Whether no cutting, of any fourth sequence, beats `count` by more than `extra_pieces`.
+pub spec fn Puzzle.is_near_best<T: Equal + Copy + Owned>(
+  self,
+  count: Int,
+  extra_pieces: Int,
+) -> Bool {
+  every cutting: Cutting<T> {
+    if @is_cut_by(cutting.pieces) { count <= cutting.pieces.size + extra_pieces }
+  }
+}
+
 pub spec fn is_balanced<T: Copy + Owned>(first: [T], second: [T], third: [T], fourth: [T]) -> Bool {
   every symbol: T {
     first.count_of(symbol) + fourth.count_of(symbol)

@@ -62,10 +62,13 @@ pub fn find_all<T: Key + Copy + Owned>(
 ) -> List<List<Piece<List<T>>>> {
   spec puzzle = Puzzle<T> { first, second, third }
   claim if succeeds {
-    every pieces in result { puzzle.is_cut_by(pieces) }
+    every pieces in result {
+      puzzle.is_cut_by(pieces) and puzzle.is_near_best(pieces.size, extra_pieces)
+    }
   }
 
   reach = Reach.of(first, second, third, extra_pieces) else return []
+  proof walk.no_cutting_is_shorter(puzzle, reach.budget - extra_pieces)
   search = Search { first, second, third, reach }
 
   var found = List<List<Piece<List<T>>>>()
@@ -76,7 +79,10 @@ pub fn find_all<T: Key + Copy + Owned>(
 
   var branches = [Branch<T> { paths: starts, spelled: proof_only([]) }].list()
   while branches.pop() is some(branch) {
-    invariant every pieces in found { puzzle.is_cut_by(pieces) }
+    invariant every pieces in found {
+      puzzle.is_cut_by(pieces) and puzzle.is_near_best(pieces.size, extra_pieces)
+    }
+
     invariant every open in branches { search.are_live(open.paths, open.spelled) }
 
     Branch { paths: seeds, spelled } = take branch
