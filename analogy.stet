@@ -2,7 +2,7 @@
 
 pub module
 
-import ./proportion { Puzzle, counts_balance, is_balanced, rebuild, rebuilds }
+import ./proportion { Puzzle, counts_balance, is_balanced, joined, rebuild, rebuilds }
 import ./search
 import ./electorate
 import ./ranking
@@ -54,11 +54,24 @@ pub fn solve<T: Key + Copy + Owned>(
     }
   }
 
+  claim if succeeds { result.all_distinct(solution => solution.fourth) }
+
+  found = search.find_all(first, second, third, extra_pieces, max_solutions)
+  spec cuttings = found
+
   var solutions = List<Solution<List<T>>>()
-  for pieces in take search.find_all(first, second, third, extra_pieces, max_solutions) {
+  for at, pieces in take found {
+    invariant solutions.size == at
+    invariant every i, solution in solutions {
+      identical(solution.pieces, cuttings[i]) and solution.fourth == joined(cuttings[i], :fourth)
+    }
+
+    invariant every solution in solutions { is_balanced(first, second, third, solution.fourth) }
+
     solutions.push(checked(pieces, first, second, third))
   }
 
+  prove solutions.all_distinct(solution => solution.fourth)
   solutions.sort_by(solution => solution.pieces.size)
   solutions
 }
@@ -185,6 +198,7 @@ fn checked<T: Equal + Copy + Owned>(
   claim never panics
   claim rebuilds(result.pieces, first, second, third, result.fourth)
   claim is_balanced(first, second, third, result.fourth)
+  claim identical(result.pieces, pieces)
 
   if rebuild(pieces, :first) != first
       or rebuild(pieces, :second) != second
@@ -193,7 +207,7 @@ fn checked<T: Equal + Copy + Owned>(
   }
 
   prove every symbol: T {
-    first.count_of(symbol) + proportion.joined(pieces, :fourth).count_of(symbol)
+    first.count_of(symbol) + joined(pieces, :fourth).count_of(symbol)
       == second.count_of(symbol) + third.count_of(symbol)
   } by {
     counts_balance(pieces, symbol)

@@ -8,7 +8,7 @@
 part proofs/paths
 
 import ./cuts { Cut, are_cuts, is_piece }
-import ./proportion { Piece, Puzzle }
+import ./proportion { Piece, Puzzle, joined }
 import ./reach { Kind, Point, Reach }
 import ./walk
 
@@ -61,9 +61,16 @@ pub fn find_all<T: Key + Copy + Owned>(
   max_solutions: Size?,
 ) -> List<List<Piece<List<T>>>> {
   spec puzzle = Puzzle<T> { first, second, third }
+  claim if fails { max_solutions is not none }
   claim if succeeds {
     every pieces in result {
       puzzle.is_cut_by(pieces) and puzzle.is_near_best(pieces.size, extra_pieces)
+    }
+  }
+
+  claim if succeeds {
+    every j in 0..result.size {
+      every i in 0..j { joined(result[i], :fourth) != joined(result[j], :fourth) }
     }
   }
 
@@ -85,7 +92,10 @@ pub fn find_all<T: Key + Copy + Owned>(
 
     invariant every open in branches { search.are_live(open.paths, open.spelled) }
 
+    invariant are_apart(branches, found)
+
     Branch { paths: seeds, spelled } = take branch
+    prove is_new(spelled, branches, found) and are_apart(branches, found)
     paths = search.spread(seeds, spelled)
     finished = paths.filter(path => search.is_end(path.point))
     if finished.min_by(path => path.pieces) is some(path) {
@@ -96,14 +106,29 @@ pub fn find_all<T: Key + Copy + Owned>(
       found.push(cuts.to_pieces(path.cuts(), first, second, third, spelled))
     }
 
-    for symbol, group in take search.spell_next(paths, spelled) {
-      invariant every open in branches { search.are_live(open.paths, open.spelled) }
-
-      branches.push(Branch { paths: group, spelled: proof_only(spelled + [symbol]) })
-    }
+    groups = search.spell_next(paths, spelled)
+    spec (others, forks) = (branches, groups)
+    fork(edit branches, groups, spelled)
+    proof forks_are_apart(others, branches[others.size..], forks, spelled, found)
+    prove identical(branches, others + branches[others.size..])
   }
 
   found
+}
+
+// Adds a branch for each symbol that can come next.
+fn fork<T: Key + Copy + Owned>(
+  edit branches: List<Branch<T>>,
+  take groups: Map<T, List<Path>>,
+  spelled: ProofOnly<List<T>>,
+) {
+  spec others = old branches
+  claim branches.size >= others.size and identical(branches[..others.size], others)
+  claim are_forks(branches[others.size..], groups, spelled)
+
+  for symbol, group in take groups {
+    branches.push(Branch { paths: group, spelled: proof_only(spelled + [symbol]) })
+  }
 }
 
 fn Search.matched(self, kind: Kind) -> [T] {

@@ -100,3 +100,72 @@ proof fn copies_truly<T: Equal>(
   prove is_piece(puzzle, spelled, path.trail.cut, Cut.at(point))
   prove is_piece(puzzle, spelled + [symbol], path.trail.cut, Cut.at(next))
 }
+
+spec fn diverge<T: Equal>(a: [T], b: [T]) -> Bool {
+  not a.is_prefix_of(b) and not b.is_prefix_of(a)
+}
+
+// Whether a start leads to nothing that's been found, or that one of the branches leads to.
+spec fn is_new<T: Equal + Copy + Owned>(
+  spelled: [T],
+  branches: [Branch<T>],
+  found: [List<Piece<List<T>>>],
+) -> Bool {
+  (every open in branches { diverge(open.spelled, spelled) })
+    and every pieces in found { not spelled.is_prefix_of(joined(pieces, :fourth)) }
+}
+
+// Whether no fourth sequence has been found twice, or can be.
+spec fn are_apart<T: Equal + Copy + Owned>(
+  branches: [Branch<T>],
+  found: [List<Piece<List<T>>>],
+) -> Bool {
+  (every j in 0..found.size {
+    every i in 0..j { joined(found[i], :fourth) != joined(found[j], :fourth) }
+  })
+    and (every j in 0..branches.size {
+      every i in 0..j { diverge(branches[i].spelled, branches[j].spelled) }
+    })
+    and every open in branches {
+      every pieces in found { not open.spelled.is_prefix_of(joined(pieces, :fourth)) }
+    }
+}
+
+// Whether `added` has one branch for each group, which has spelled that group's symbol too.
+spec fn are_forks<T: Key + Copy + Owned>(
+  added: [Branch<T>],
+  groups: Map<T, List<Path>>,
+  spelled: [T],
+) -> Bool {
+  added.size == groups.size and every at, entry in groups.entry_list() {
+    identical(added[at].paths, entry.value) and added[at].spelled == spelled + [entry.key]
+  }
+}
+
+proof fn forks_are_apart<T: Key + Copy + Owned>(
+  branches: [Branch<T>],
+  added: [Branch<T>],
+  groups: Map<T, List<Path>>,
+  spelled: [T],
+  found: [List<Piece<List<T>>>],
+) {
+  require are_forks(added, groups, spelled), are_apart(branches, found)
+  require every open in branches { diverge(open.spelled, spelled) }
+  require every pieces in found {
+    joined(pieces, :fourth) == spelled or not spelled.is_prefix_of(joined(pieces, :fourth))
+  }
+
+  claim are_apart(branches + added, found)
+
+  prove every new in added {
+    new.spelled.size == spelled.size + 1 and spelled.is_prefix_of(new.spelled)
+  }
+
+  prove every new in added { is_new(new.spelled, branches, found) }
+  prove every j in 0..added.size {
+    every i in 0..j { diverge(added[i].spelled, added[j].spelled) }
+  } by {
+    prove groups.entry_list()[i].key != groups.entry_list()[j].key
+    prove added[i].spelled[spelled.size] != added[j].spelled[spelled.size]
+  }
+}
