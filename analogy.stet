@@ -34,7 +34,10 @@ pub fn solve<T: Key + Copy + Owned>(
   extra_pieces: Size = 0,
   max_solutions: Size? = none,
 ) -> List<Solution<List<T>>> fails TooManySolutions {
+  spec puzzle = Puzzle<T> { first, second, third }
   claim if fails { max_solutions is not none }
+
+  // No answer is invented, and there is one whenever a proportion fits.
   claim if succeeds {
     every solution in result {
       rebuilds(solution.pieces, first, second, third, solution.fourth)
@@ -42,19 +45,25 @@ pub fn solve<T: Key + Copy + Owned>(
     }
   }
 
+  claim if succeeds { (result.size > 0) == puzzle.has_solution() }
+
+  // The answers are those that need few enough pieces. Each comes once, in as few as it can.
   claim if succeeds {
-    every solution in result {
-      Puzzle<T> { first, second, third }.is_near_best(solution.pieces.size, extra_pieces)
-    }
+    every solution in result { puzzle.is_near_best(solution.pieces.size, extra_pieces) }
   }
 
+  claim if succeeds {
+    puzzle.is_covered_by(result.map(solution => solution.pieces), extra_pieces)
+  }
+
+  claim if succeeds { result.all_distinct(solution => solution.fourth) }
+
+  // Fewer pieces come first.
   claim if succeeds {
     every i in 0..result.size {
       every j in 0..i { result[j].pieces.size <= result[i].pieces.size }
     }
   }
-
-  claim if succeeds { result.all_distinct(solution => solution.fourth) }
 
   found = search.find_all(first, second, third, extra_pieces, max_solutions)
   spec cuttings = found

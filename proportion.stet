@@ -93,6 +93,22 @@ pub spec fn Puzzle.is_near_best<T: Equal + Copy + Owned>(
   }
 }
 
+// Whether the fourth sequence of every cutting that's near the best was found, in no more pieces.
+pub spec fn Puzzle.is_covered_by<T: Equal + Copy + Owned>(
+  self,
+  found: [List<Piece<List<T>>>],
+  extra_pieces: Int,
+) -> Bool {
+  every cutting: Cutting<T> {
+    if @is_cut_by(cutting.pieces) and @is_near_best(cutting.pieces.size, extra_pieces) {
+      any pieces in found {
+        joined(pieces, :fourth) == joined(cutting.pieces, :fourth)
+          and pieces.size <= cutting.pieces.size
+      }
+    }
+  }
+}
+
 pub spec fn is_balanced<T: Copy + Owned>(first: [T], second: [T], third: [T], fourth: [T]) -> Bool {
   every symbol: T {
     first.count_of(symbol) + fourth.count_of(symbol)

@@ -5,10 +5,10 @@
 // same thing together. Each solution is therefore found once. It only steps where the Reach says
 // that the end can be reached, so there are no dead ends either.
 
-part proofs/paths
+part proofs/goals, proofs/paths
 
 import ./cuts { Cut, are_cuts, is_piece }
-import ./proportion { Piece, Puzzle, joined }
+import ./proportion { Cutting, Piece, Puzzle, joined }
 import ./reach { Kind, Point, Reach }
 import ./walk
 
@@ -74,17 +74,15 @@ pub fn find_all<T: Key + Copy + Owned>(
     }
   }
 
+  claim if succeeds { (result.size > 0) == puzzle.has_solution() }
+  claim if succeeds { puzzle.is_covered_by(result, extra_pieces) }
+
   reach = Reach.of(first, second, third, extra_pieces) else return []
   proof walk.no_cutting_is_shorter(puzzle, reach.budget - extra_pieces)
   search = Search { first, second, third, reach }
 
   var found = List<List<Piece<List<T>>>>()
-  starts = Kind.all.map(Path.start).filter(path => search.can_finish(path))
-  prove search.are_live(starts, []) by {
-    prove every path in starts { path.has_spelled(puzzle, []) } by { starts_truly(puzzle, path) }
-  }
-
-  var branches = [Branch<T> { paths: starts, spelled: proof_only([]) }].list()
+  var branches = [Branch<T> { paths: search.starts(), spelled: proof_only([]) }].list()
   while branches.pop() is some(branch) {
     invariant every pieces in found {
       puzzle.is_cut_by(pieces) and puzzle.is_near_best(pieces.size, extra_pieces)
@@ -92,7 +90,12 @@ pub fn find_all<T: Key + Copy + Owned>(
 
     invariant every open in branches { search.are_live(open.paths, open.spelled) }
 
+    invariant every pieces in found { pieces.size <= second.size + third.size }
     invariant are_apart(branches, found)
+    invariant search.misses_nothing(branches, found)
+
+    spec (start, found_before) = (branch, found)
+    prove search.misses_nothing(branches + [start], found)
 
     Branch { paths: seeds, spelled } = take branch
     prove is_new(spelled, branches, found) and are_apart(branches, found)
@@ -106,14 +109,62 @@ pub fn find_all<T: Key + Copy + Owned>(
       found.push(cuts.to_pieces(path.cuts(), first, second, third, spelled))
     }
 
+    prove every path in paths {
+      if search.is_end(path.point) {
+        any pieces in found {
+          joined(pieces, :fourth) == spelled and pieces.size <= path.pieces
+        }
+      }
+    }
+
+    spec spread = paths
     groups = search.spell_next(paths, spelled)
     spec (others, forks) = (branches, groups)
     fork(edit branches, groups, spelled)
     proof forks_are_apart(others, branches[others.size..], forks, spelled, found)
     prove identical(branches, others + branches[others.size..])
+    prove every goal: Goal<T> {
+      if search.is_wanted(goal) { is_met(goal, found) or is_ahead(puzzle, goal, branches) }
+    } by {
+      if search.is_wanted(goal) {
+        prove is_met(goal, found_before) or is_ahead(puzzle, goal, others + [start])
+        if any_leads_to(puzzle, start.paths, spelled, goal) {
+          passes_goal_on(search, start.paths, spelled, spread, forks, branches[others.size..], goal)
+        }
+      }
+    }
   }
 
+  proof goals_cover_cuttings(search, found, extra_pieces)
   found
+}
+
+// Returns a path for each kind of piece that a solution can start with.
+fn Search.starts<T: Equal>(self) -> List<Path> {
+  proved require @reach.is_exact(@puzzle())
+  claim @are_live(result, [])
+  claim every goal: Goal<T> {
+    if @is_wanted(goal) { any_leads_to(@puzzle(), result, [], goal) }
+  }
+
+  paths = Kind.all.map(Path.start).filter(path => @can_finish(path))
+  prove every path in paths { path.has_spelled(@puzzle(), []) } by { starts_truly(@puzzle(), path) }
+  prove every goal: Goal<T> {
+    if @is_wanted(goal) { any_leads_to(@puzzle(), paths, [], goal) }
+  } by {
+    if @is_wanted(goal) {
+      kind: Kind = if leads_to(@puzzle(), Point.start(:carried), 1, goal) {
+        :carried
+      } else {
+        :exchanged
+      }
+
+      is_allowed(self, Point.start(kind), 1, goal)
+      prove any path in paths { path.point == Point.start(kind) and path.pieces == 1 }
+    }
+  }
+
+  paths
 }
 
 // Adds a branch for each symbol that can come next.
@@ -154,12 +205,22 @@ fn Search.spread<T: Equal>(
   spelled: ProofOnly<List<T>>,
 ) -> List<Path> {
   proved require @reach.is_exact(@puzzle()), @are_live(seeds, spelled)
-  claim @are_live(result, spelled)
+  claim @are_live(result, spelled) and @are_spread(result)
+  claim every seed in seeds { reaches(result, seed.point, seed.pieces) }
 
   var best = Map<Point, Path>()
   while seeds.pop() is some(path) {
     invariant @are_live(seeds, spelled)
     invariant every point, known in best { known.point == point and @is_live(known, spelled) }
+
+    invariant every seed in old seeds { is_known(best, seeds, seed.point, seed.pieces) }
+    invariant every _, known in best {
+      every next: Point {
+        every nth: Int {
+          if @is_silent_step(known, next, nth) { is_known(best, seeds, next, nth) }
+        }
+      }
+    }
 
     point = path.point
     if best.get(point) is some(known) and known.pieces <= path.pieces { continue }
@@ -192,9 +253,11 @@ fn Search.spell_next<T: Key + Copy + Owned>(
 ) -> Map<T, List<Path>> {
   proved require @reach.is_exact(@puzzle()), @are_live(paths, spelled)
   claim every symbol, group in result { @are_live(group, spelled + [symbol]) }
+  claim @have_copied(paths, result)
 
   var groups = Map<T, List<Path>>()
-  for path in take paths {
+  for at, path in take paths {
+    invariant @have_copied((old paths)[..at], groups)
     invariant every symbol, group in groups { @are_live(group, spelled + [symbol]) }
 
     point = path.point

@@ -240,3 +240,29 @@ pub proof fn no_cutting_is_shorter<T: Equal + Copy + Owned>(puzzle: Puzzle<T>, f
     }
   }
 }
+
+// A fourth sequence that starts with `spelled`, and that a walk which can finish goes on to spell.
+pub spec fn completed<T: Equal>(
+  puzzle: Puzzle<T>,
+  spelled: [T],
+  i: Int,
+  j: Int,
+  k: Int,
+  later: Int,
+) -> [T] {
+  opaque
+
+  require finishes(puzzle, i, j, k, later), spelled.size == j + k - i
+  decreases (later, puzzle.second.size - j + puzzle.third.size - k)
+  claim spelled.is_prefix_of(result) and spells(puzzle, result, i, j, k, later)
+
+  if is_at_end(puzzle, i, j, k) {
+    spelled
+  } else if can_match(puzzle, i, j) and finishes(puzzle, i + 1, j + 1, k, later) {
+    completed(puzzle, spelled, i + 1, j + 1, k, later)
+  } else if k < puzzle.third.size and finishes(puzzle, i, j, k + 1, later) {
+    completed(puzzle, spelled + [puzzle.third[k]], i, j, k + 1, later)
+  } else {
+    completed(swapped(puzzle), spelled, i, k, j, later - 1)
+  }
+}
