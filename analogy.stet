@@ -35,7 +35,15 @@ pub fn solve<T: Key + Copy + Owned>(
   max_solutions: Size? = none,
 ) -> List<Solution<List<T>>> fails TooManySolutions {
   spec puzzle = Puzzle<T> { first, second, third }
-  claim if fails { max_solutions is not none }
+
+  // It fails exactly when there are more solutions than the caller's limit.
+  claim if fails {
+    max_solutions is some(most)
+      and fails TooManySolutions { limit: most }
+      and puzzle.has_more_solutions_than(most, extra_pieces)
+  }
+
+  claim if succeeds and max_solutions is some(most) { result.size <= most }
 
   // No answer is invented, and there is one whenever a proportion fits.
   claim if succeeds {

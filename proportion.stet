@@ -109,6 +109,32 @@ pub spec fn Puzzle.is_covered_by<T: Equal + Copy + Owned>(
   }
 }
 
+pub spec data Cuttings<T> { all: List<List<Piece<List<T>>>> }
+
+// Whether these are cuttings near the best, each of a different fourth sequence.
+pub spec fn Puzzle.has_solutions<T: Equal + Copy + Owned>(
+  self,
+  found: [List<Piece<List<T>>>],
+  extra_pieces: Int,
+) -> Bool {
+  (every pieces in found {
+    @is_cut_by(pieces) and @is_near_best(pieces.size, extra_pieces)
+  })
+    and every j in 0..found.size {
+      every i in 0..j { joined(found[i], :fourth) != joined(found[j], :fourth) }
+    }
+}
+
+pub spec fn Puzzle.has_more_solutions_than<T: Equal + Copy + Owned>(
+  self,
+  limit: Int,
+  extra_pieces: Int,
+) -> Bool {
+  any many: Cuttings<T> {
+    many.all.size > limit and @has_solutions(many.all, extra_pieces)
+  }
+}
+
 pub spec fn is_balanced<T: Copy + Owned>(first: [T], second: [T], third: [T], fourth: [T]) -> Bool {
   every symbol: T {
     first.count_of(symbol) + fourth.count_of(symbol)

@@ -8,7 +8,7 @@
 part proofs/goals, proofs/paths
 
 import ./cuts { Cut, are_cuts, is_piece }
-import ./proportion { Cutting, Piece, Puzzle, joined }
+import ./proportion { Cutting, Cuttings, Piece, Puzzle, joined }
 import ./reach { Kind, Point, Reach }
 import ./walk
 
@@ -61,19 +61,14 @@ pub fn find_all<T: Key + Copy + Owned>(
   max_solutions: Size?,
 ) -> List<List<Piece<List<T>>>> {
   spec puzzle = Puzzle<T> { first, second, third }
-  claim if fails { max_solutions is not none }
-  claim if succeeds {
-    every pieces in result {
-      puzzle.is_cut_by(pieces) and puzzle.is_near_best(pieces.size, extra_pieces)
-    }
+  claim if fails {
+    max_solutions is some(most)
+      and fails TooManySolutions { limit: most }
+      and puzzle.has_more_solutions_than(most, extra_pieces)
   }
 
-  claim if succeeds {
-    every j in 0..result.size {
-      every i in 0..j { joined(result[i], :fourth) != joined(result[j], :fourth) }
-    }
-  }
-
+  claim if succeeds and max_solutions is some(most) { result.size <= most }
+  claim if succeeds { puzzle.has_solutions(result, extra_pieces) }
   claim if succeeds { (result.size > 0) == puzzle.has_solution() }
   claim if succeeds { puzzle.is_covered_by(result, extra_pieces) }
 
@@ -91,6 +86,7 @@ pub fn find_all<T: Key + Copy + Owned>(
     invariant every open in branches { search.are_live(open.paths, open.spelled) }
 
     invariant every pieces in found { pieces.size <= second.size + third.size }
+    invariant if max_solutions is some(most) { found.size <= most }
     invariant are_apart(branches, found)
     invariant search.misses_nothing(branches, found)
 
@@ -102,11 +98,13 @@ pub fn find_all<T: Key + Copy + Owned>(
     paths = search.spread(seeds, spelled)
     finished = paths.filter(path => search.is_end(path.point))
     if finished.min_by(path => path.pieces) is some(path) {
-      if max_solutions is some(limit) and found.size >= limit { fail TooManySolutions { limit } }
-
       prove search.is_live(path, spelled)
       proof unfold path.has_spelled(puzzle, spelled)
       found.push(cuts.to_pieces(path.cuts(), first, second, third, spelled))
+      if max_solutions is some(limit) and found.size > limit {
+        prove puzzle.has_solutions(Cuttings<T> { all: found }.all, extra_pieces)
+        fail TooManySolutions { limit }
+      }
     }
 
     prove every path in paths {
