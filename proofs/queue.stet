@@ -1,0 +1,56 @@
+// Why going through the examples closest first finds just those that may vote.
+
+part of electorate
+
+spec fn Poll.voter_fits<T: Equal + Copy + Owned>(self, voter: Voter) -> Bool {
+  voter.example < @examples.size and @fits(@examples[voter.example])
+}
+
+// Whether the list has each example once, closest first.
+spec fn Poll.is_queue<T: Equal + Copy + Owned>(self, queue: [Voter]) -> Bool {
+  (every voter in queue { @is_at_true_distance(voter) })
+    and (every at in 0..@examples.size {
+      any voter in queue { voter.example == at }
+    })
+    and are_in_order(queue)
+    and every distance: Int {
+      @count_closer(distance)
+        == queue.count(voter => @voter_fits(voter) and voter.distance < distance)
+    }
+}
+
+// The examples that fit and are closer than one in the queue have all been seen before it.
+proof fn closer_come_first<T: Equal + Copy + Owned>(
+  poll: Poll<T>,
+  queue: [Voter],
+  at: Int,
+  voters: [Voter],
+) {
+  require poll.is_queue(queue), 0 <= at < queue.size, poll.wanted >= 1
+  require identical(voters, queue[..at].filter(voter => poll.voter_fits(voter))),
+    are_in_order(voters)
+
+  spec distance = queue[at].distance
+  spec is_full = voters.size >= poll.wanted and distance > voters[poll.wanted - 1].distance
+  claim if is_full {
+    every late in queue[at..] { poll.count_closer(late.distance) >= poll.wanted }
+  } else {
+    poll.count_closer(distance) < poll.wanted
+  }
+
+  if is_full {
+    prove every late in queue[at..] { poll.count_closer(late.distance) >= poll.wanted } by {
+      prove voters[..poll.wanted].count(voter => voter.distance < late.distance) == poll.wanted
+      prove voters.count(voter => voter.distance < late.distance) >= poll.wanted
+      prove queue[..at].count(voter => poll.voter_fits(voter) and voter.distance < late.distance)
+        >= poll.wanted
+    }
+  } else {
+    prove queue[at..].count(voter => poll.voter_fits(voter) and voter.distance < distance) == 0
+    prove poll.count_closer(distance) == voters.count(voter => voter.distance < distance)
+    if voters.size >= poll.wanted {
+      prove voters[poll.wanted - 1..].count(voter => voter.distance < distance) == 0
+      prove voters[..poll.wanted - 1].count(voter => voter.distance < distance) < poll.wanted
+    }
+  }
+}
