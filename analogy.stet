@@ -118,6 +118,10 @@ pub fn predict<T: Key + Copy + Owned>(
     every i in 1..result.size { result[i - 1].votes.size >= result[i].votes.size }
   }
 
+  claim if succeeds {
+    ranking.are_ranked(result) and result.all_distinct(candidate => candidate.output)
+  }
+
   var tally = Map<List<T>, List<Vote<List<T>>>>()
   for voter in electorate.choose(examples, input, voters, similarity) {
     invariant every output, votes in tally { is_supported(output, votes, examples, input) }

@@ -1,5 +1,7 @@
 // Puts candidates in order by the votes that they got.
 
+part proofs/ranks
+
 import ./proportion { Piece }
 
 // One example's support for a candidate. `example` is its position in the list of examples, and
@@ -12,6 +14,37 @@ pub data Vote<S> { example: Size, distance: Size, pieces: List<Piece<S>> }
 pub data Candidate<S> { output: S, rank: Int, votes: List<Vote<S>> }
 
 // More votes are better, then an analogy in fewer pieces, and then a closer example.
+pub spec fn beats<S>(a: [Vote<S>], b: [Vote<S>]) -> Bool {
+  if a.size != b.size { return a.size > b.size }
+  has_simpler(a, b) or (not has_simpler(b, a) and has_closer(a, b))
+}
+
+spec fn has_simpler<S>(a: [Vote<S>], b: [Vote<S>]) -> Bool {
+  any x in a {
+    every y in b { x.pieces.size < y.pieces.size }
+  }
+}
+
+spec fn has_closer<S>(a: [Vote<S>], b: [Vote<S>]) -> Bool {
+  any x in a {
+    every y in b { x.distance < y.distance }
+  }
+}
+
+// Whether the best come first, and each rank is one more than the number of better candidates.
+pub spec fn are_ranked<S>(candidates: [Candidate<S>]) -> Bool {
+  are_best_first(candidates) and every candidate in candidates {
+    candidate.rank == 1 + candidates.count(other => beats(other.votes, candidate.votes))
+  }
+}
+
+spec fn are_best_first<S>(candidates: [Candidate<S>]) -> Bool {
+  every j in 0..candidates.size {
+    every i in 0..j { not beats(candidates[j].votes, candidates[i].votes) }
+  }
+}
+
+// A key that sorts better votes first.
 fn standing<S>(votes: [Vote<S>]) -> (Int, Int, Int) {
   simplest = votes.min_by(vote => vote.pieces.size) else panic("a candidate has a vote")
   closest = votes.min_by(vote => vote.distance) else panic("a candidate has a vote")
@@ -20,18 +53,47 @@ fn standing<S>(votes: [Vote<S>]) -> (Int, Int, Int) {
 
 // Returns a candidate for each output, best first.
 pub fn rank<S: Key + Copy + Owned>(take tally: Map<S, List<Vote<S>>>) -> List<Candidate<S>> {
+  spec have_votes = every _, votes in old tally { votes.size > 0 }
   claim result.size == (old tally).size
   claim every candidate in result {
     identical((old tally).get(candidate.output), some(candidate.votes))
   }
 
+  claim every output, _ in old tally {
+    any candidate in result { candidate.output == output }
+  }
+
+  claim result.all_distinct(candidate => candidate.output)
   claim every i in 1..result.size { result[i - 1].votes.size >= result[i].votes.size }
+  claim if have_votes { are_ranked(result) }
 
   var candidates = List<Candidate<S>>()
   for output, votes in take tally { candidates.push(Candidate { output, rank: 1, votes }) }
 
+  prove candidates.all_distinct(candidate => candidate.output)
   candidates.sort_by(candidate => standing(candidate.votes))
+  spec sorted = candidates
+  prove if have_votes { are_best_first(sorted) } by {
+    prove every j in 0..sorted.size {
+      every i in 0..j { not beats(sorted[j].votes, sorted[i].votes) }
+    } by {
+      standing_orders(sorted[j].votes, sorted[i].votes)
+    }
+  }
+
   for at in 1..candidates.size {
+    invariant candidates.size == sorted.size
+    invariant every i, candidate in candidates {
+      identical(candidate, Candidate { ..sorted[i], rank: candidate.rank })
+    }
+
+    invariant if have_votes {
+      every i in 0..min(at, sorted.size) {
+        candidates[i].rank == 1 + sorted.count(other => beats(other.votes, sorted[i].votes))
+      }
+    }
+
+    proof if have_votes { counts_better(sorted, at) }
     is_tied = standing(candidates[at].votes) == standing(candidates[at - 1].votes)
     candidates[at].rank = if is_tied { candidates[at - 1].rank } else { at + 1 }
   }

@@ -1,0 +1,41 @@
+// Why sorting by `standing` and sharing ranks among ties gives the true ranks.
+
+part of ranking
+
+proof fn standing_orders<S>(a: [Vote<S>], b: [Vote<S>]) {
+  require a.size > 0, b.size > 0
+  claim beats(a, b) == (standing(a) < standing(b))
+}
+
+// A candidate is beaten by the same ones as the one before it if they tie, or else by all before
+// it.
+proof fn counts_better<S>(sorted: [Candidate<S>], at: Int) {
+  require 0 < at < sorted.size,
+    are_best_first(sorted),
+    every candidate in sorted { candidate.votes.size > 0 }
+
+  spec own = sorted[at].votes
+  spec previous = sorted[at - 1].votes
+  claim sorted.count(other => beats(other.votes, own))
+    == if standing(own) == standing(previous) {
+      sorted.count(other => beats(other.votes, previous))
+    } else {
+      at
+    }
+
+  standing_orders(own, previous)
+  if standing(own) == standing(previous) {
+    prove every other in sorted { beats(other.votes, own) == beats(other.votes, previous) } by {
+      standing_orders(other.votes, own)
+      standing_orders(other.votes, previous)
+    }
+  } else {
+    prove every i, other in sorted { beats(other.votes, own) == (i < at) } by {
+      standing_orders(other.votes, own)
+      standing_orders(previous, other.votes)
+    }
+
+    prove sorted[..at].count(other => beats(other.votes, own)) == at
+    prove sorted[at..].count(other => beats(other.votes, own)) == 0
+  }
+}
