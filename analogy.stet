@@ -2,9 +2,12 @@
 
 pub module
 
+part proofs/tally
+
 import ./proportion { Puzzle, counts_balance, is_balanced, joined, rebuild, rebuilds }
 import ./search
-import ./electorate
+import ./electorate { Poll, Voter }
+import ./outcome { are_fair, has_vote_of, is_best }
 import ./ranking
 import ./similarity as similarities
 
@@ -19,6 +22,9 @@ pub type Vote<S> = ranking.Vote<S>
 pub type Candidate<S> = ranking.Candidate<S>
 
 pub const default_voters = 3
+
+// The votes so far for each output.
+type Tally<T> = Map<List<T>, List<Vote<List<T>>>>
 
 // Completes "first is to second as third is to what?". Returns every solution that has the fewest
 // pieces, each once, or an empty list if no proportion fits.
@@ -37,12 +43,9 @@ pub fn solve<T: Key + Copy + Owned>(
   spec puzzle = Puzzle<T> { first, second, third }
 
   // It fails exactly when there are more solutions than the caller's limit.
-  claim if fails {
-    max_solutions is some(most)
-      and fails TooManySolutions { limit: most }
-      and puzzle.has_more_solutions_than(most, extra_pieces)
-  }
-
+  claim fails
+    == (max_solutions is some(most) and puzzle.has_more_solutions_than(most, extra_pieces))
+  claim if fails and max_solutions is some(most) { fails TooManySolutions { limit: most } }
   claim if succeeds and max_solutions is some(most) { result.size <= most }
 
   // No answer is invented, and there is one whenever a proportion fits.
@@ -75,6 +78,7 @@ pub fn solve<T: Key + Copy + Owned>(
 
   found = search.find_all(first, second, third, extra_pieces, max_solutions)
   spec cuttings = found
+  proof puzzle.has_no_more_than(cuttings, extra_pieces)
 
   var solutions = List<Solution<List<T>>>()
   for at, pieces in take found {
@@ -107,36 +111,83 @@ pub fn predict<T: Key + Copy + Owned>(
   similarity: Similarity = :edits,
   max_solutions: Size? = none,
 ) -> List<Candidate<List<T>>> fails TooManySolutions {
-  claim if fails { max_solutions is not none }
+  spec poll = Poll<T> { examples, input, wanted: voters, similarity }
+
+  // It fails exactly when an example that votes has more solutions than the caller's limit.
+  claim fails
+    == (max_solutions is some(most) and any example in examples {
+      poll.may_vote(example) and poll.puzzle(example).has_more_solutions_than(most, 0)
+    })
+
+  claim if fails and max_solutions is some(most) { fails TooManySolutions { limit: most } }
+
+  // No answer is invented, and there is one whenever an example fits.
   claim if succeeds {
     every candidate in result {
       is_supported(candidate.output, candidate.votes, examples, input)
     }
   }
 
+  claim if succeeds and any example in examples { poll.fits(example) } { result.size > 0 }
+
+  // Each candidate comes once, with just the votes that it's owed, in its true rank.
+  claim if succeeds { result.all_distinct(candidate => candidate.output) }
+  claim if succeeds { outcome.has_true_votes(poll, result) }
+  claim if succeeds { ranking.are_ranked(result) }
   claim if succeeds {
     every i in 1..result.size { result[i - 1].votes.size >= result[i].votes.size }
   }
 
-  claim if succeeds {
-    ranking.are_ranked(result) and result.all_distinct(candidate => candidate.output)
-  }
+  chosen = electorate.choose(examples, input, voters, similarity)
+  var tally = Tally<T>()
+  for turn, voter in chosen {
+    invariant every output, votes in tally {
+      are_fair(poll, votes, output) and are_from(votes, chosen[..turn])
+    }
 
-  var tally = Map<List<T>, List<Vote<List<T>>>>()
-  for voter in electorate.choose(examples, input, voters, similarity) {
-    invariant every output, votes in tally { is_supported(output, votes, examples, input) }
+    invariant every done in chosen[..turn] {
+      every output: List<T> {
+        not is_best(poll.puzzle(examples[done.example]), output)
+          or is_counted(tally, output, done.example)
+      }
+    }
+
+    invariant turn == 0 or tally.size > 0
+    invariant if max_solutions is some(most) {
+      every done in chosen[..turn] {
+        not poll.puzzle(examples[done.example]).has_more_solutions_than(most, 0)
+      }
+    }
 
     example = examples[voter.example]
-    for solution in take solve(example.input, example.output, input, max_solutions: max_solutions) {
-      invariant every output, votes in tally { is_supported(output, votes, examples, input) }
-
-      Solution { fourth, pieces } = take solution
-      vote = Vote { example: voter.example, distance: voter.distance, pieces }
-      tally.get_or_insert(fourth, []).push(vote)
-    }
+    solutions = solve(example.input, example.output, input, max_solutions: max_solutions)
+    proof voter_fits(poll, example)
+    spec (before, best) = (tally, solutions)
+    cast_votes(edit tally, voter, solutions)
+    prove tally.has(best[0].fourth)
+    proof fair_votes_are_added(poll, chosen, turn, best, before, tally)
+    proof owed_votes_are_added(poll.puzzle(example), voter, best, before, tally)
   }
 
   ranking.rank(tally)
+}
+
+// Gives each solution one more vote.
+fn cast_votes<T: Key + Copy + Owned>(
+  edit tally: Tally<T>,
+  voter: Voter,
+  take solutions: List<Solution<List<T>>>,
+) {
+  proved require solutions.all_distinct(solution => solution.fourth)
+  claim has_added(old tally, tally, voter, solutions)
+
+  for at, solution in take solutions {
+    invariant has_added(old tally, tally, voter, (old solutions)[..at])
+
+    Solution { fourth, pieces } = take solution
+    vote = Vote { example: voter.example, distance: voter.distance, pieces }
+    tally.get_or_insert(fourth, []).push(vote)
+  }
 }
 
 // Whether an output has a vote, and each vote is a true analogy from one of the examples.

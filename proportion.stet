@@ -135,6 +135,27 @@ pub spec fn Puzzle.has_more_solutions_than<T: Equal + Copy + Owned>(
   }
 }
 
+// There are no more solutions than in a list that covers them all.
+pub proof fn Puzzle.has_no_more_than<T: Equal + Copy + Owned>(
+  self,
+  found: [List<Piece<List<T>>>],
+  extra_pieces: Int,
+) {
+  require @is_covered_by(found, extra_pieces)
+  claim every many: Cuttings<T> {
+    if @has_solutions(many.all, extra_pieces) { many.all.size <= found.size }
+  } by {
+    if @has_solutions(many.all, extra_pieces) {
+      fourths = found.map(pieces => joined(pieces, :fourth))
+      prove every pieces in many.all { fourths.has(joined(pieces, :fourth)) } by {
+        prove @is_cut_by(Cutting<T> { pieces }.pieces)
+      }
+
+      pigeonhole(many.all, pieces => joined(pieces, :fourth), fourths)
+    }
+  }
+}
+
 pub spec fn is_balanced<T: Copy + Owned>(first: [T], second: [T], third: [T], fourth: [T]) -> Bool {
   every symbol: T {
     first.count_of(symbol) + fourth.count_of(symbol)

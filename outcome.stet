@@ -1,0 +1,72 @@
+// For proofs only. Says exactly which votes a prediction has.
+
+import ./electorate { Example, Poll }
+import ./proportion { Cutting, Puzzle, is_balanced, joined, rebuilds }
+import ./ranking { Candidate, Vote }
+
+// Whether the output is one of the puzzle's best solutions.
+pub spec fn is_best<T: Equal + Copy + Owned>(puzzle: Puzzle<T>, output: [T]) -> Bool {
+  any cutting: Cutting<T> {
+    puzzle.is_cut_by(cutting.pieces)
+      and joined(cutting.pieces, :fourth) == output
+      and puzzle.is_near_best(cutting.pieces.size, 0)
+  }
+}
+
+// Whether the example owes the output a vote.
+pub spec fn backs<T: Equal + Copy + Owned>(
+  poll: Poll<T>,
+  example: Example<List<T>>,
+  output: [T],
+) -> Bool {
+  poll.may_vote(example) and is_best(poll.puzzle(example), output)
+}
+
+// Whether the vote's example may vote, is at the distance given, and has the output as a best
+// solution by the pieces given.
+pub spec fn is_fair<T: Equal + Copy + Owned>(
+  poll: Poll<T>,
+  vote: Vote<List<T>>,
+  output: [T],
+) -> Bool {
+  example = poll.examples.get(vote.example) else return false
+  poll.may_vote(example)
+    and vote.distance == poll.distance(example)
+    and rebuilds(vote.pieces, example.input, example.output, poll.input, output)
+    and is_balanced(example.input, example.output, poll.input, output)
+    and poll.puzzle(example).is_near_best(vote.pieces.size, 0)
+}
+
+// Whether there's a vote, and they're all fair, from different examples, and closest first.
+pub spec fn are_fair<T: Equal + Copy + Owned>(
+  poll: Poll<T>,
+  votes: [Vote<List<T>>],
+  output: [T],
+) -> Bool {
+  votes.size > 0
+    and (every vote in votes { is_fair(poll, vote, output) })
+    and every j in 0..votes.size {
+      every i in 0..j {
+        votes[i].example != votes[j].example and votes[i].distance <= votes[j].distance
+      }
+    }
+}
+
+pub spec fn has_vote_of<S>(votes: [Vote<S>], example: Int) -> Bool {
+  any vote in votes { vote.example == example }
+}
+
+// Whether the candidates have every vote that's owed, and no others.
+pub spec fn has_true_votes<T: Equal + Copy + Owned>(
+  poll: Poll<T>,
+  candidates: [Candidate<List<T>>],
+) -> Bool {
+  (every candidate in candidates { are_fair(poll, candidate.votes, candidate.output) })
+    and every at, example in poll.examples {
+      every output: List<T> {
+        not backs(poll, example, output) or any candidate in candidates {
+          candidate.output == output and has_vote_of(candidate.votes, at)
+        }
+      }
+    }
+}
