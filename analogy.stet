@@ -138,6 +138,18 @@ pub fn predict<T: Key + Copy + Owned>(
     every i in 1..result.size { result[i - 1].votes.size >= result[i].votes.size }
   }
 
+  // An input that's stored gets all the outputs that are stored for it, and no others.
+  claim if succeeds and poll.is_stored() {
+    (every candidate in result {
+      any example in examples {
+        example.input == input and example.output == candidate.output
+      }
+    })
+      and every example in examples {
+        example.input != input or any candidate in result { candidate.output == example.output }
+      }
+  }
+
   chosen = electorate.choose(examples, input, voters, similarity)
   var tally = Tally<T>()
   for turn, voter in chosen {
@@ -169,7 +181,9 @@ pub fn predict<T: Key + Copy + Owned>(
     proof owed_votes_are_added(poll.puzzle(example), voter, best, before, tally)
   }
 
-  ranking.rank(tally)
+  candidates = ranking.rank(tally)
+  proof if poll.is_stored() { outcome.stored_is_repeated(poll, candidates) }
+  candidates
 }
 
 // Gives each solution one more vote.

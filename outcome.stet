@@ -1,7 +1,7 @@
 // For proofs only. Says exactly which votes a prediction has.
 
 import ./electorate { Example, Poll }
-import ./proportion { Cutting, Puzzle, is_balanced, joined, rebuilds }
+import ./proportion { Cutting, Piece, Puzzle, is_balanced, joined, rebuilds }
 import ./ranking { Candidate, Vote }
 
 // Whether the output is one of the puzzle's best solutions.
@@ -69,4 +69,58 @@ pub spec fn has_true_votes<T: Equal + Copy + Owned>(
         }
       }
     }
+}
+
+// "x is to y as x is to what?" has y as its only best solution.
+proof fn repeats_output<T: Equal + Copy + Owned>(
+  poll: Poll<T>,
+  example: Example<List<T>>,
+  output: [T],
+) {
+  spec puzzle = poll.puzzle(example)
+
+  require example.input == poll.input
+
+  claim is_best(puzzle, output) == (output == puzzle.second)
+
+  is_empty = puzzle.first.is_empty() and puzzle.second.is_empty()
+  whole = Cutting<T> {
+    pieces: if is_empty { [] } else { [Piece<List<T>>.exchanged(example.input, example.output)] },
+  }
+
+  prove puzzle.is_cut_by(whole.pieces) and joined(whole.pieces, :fourth) == puzzle.second
+  prove puzzle.is_near_best(whole.pieces.size, 0)
+  prove every other: Cutting<T> {
+    if puzzle.is_cut_by(other.pieces) and other.pieces.size <= 1 {
+      joined(other.pieces, :fourth) == puzzle.second
+    }
+  }
+}
+
+pub proof fn stored_is_repeated<T: Equal + Copy + Owned>(
+  poll: Poll<T>,
+  candidates: [Candidate<List<T>>],
+) {
+  require poll.is_stored(), has_true_votes(poll, candidates)
+  claim every candidate in candidates {
+    any example in poll.examples {
+      example.input == poll.input and example.output == candidate.output
+    }
+  } by {
+    vote = candidate.votes[0]
+    prove is_fair(poll, vote, candidate.output)
+    puzzle = poll.puzzle(poll.examples[vote.example])
+    prove puzzle.is_cut_by(Cutting<T> { pieces: vote.pieces }.pieces)
+    repeats_output(poll, poll.examples[vote.example], candidate.output)
+  }
+
+  claim every example in poll.examples {
+    example.input != poll.input
+      or any candidate in candidates { candidate.output == example.output }
+  } by {
+    if example.input == poll.input {
+      repeats_output(poll, example, example.output)
+      prove backs(poll, example, example.output)
+    }
+  }
 }
