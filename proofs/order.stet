@@ -1,0 +1,213 @@
+// Why two outcomes agree if their examples differ only in order: each vote has a twin in the other.
+
+part of proved
+
+spec fn is_reordering<T: Equal + Copy + Owned>(poll: Poll<T>, other: Poll<T>) -> Bool {
+  is_permutation(poll.examples, other.examples)
+    and poll.input == other.input
+    and poll.wanted == other.wanted
+    and poll.similarity == other.similarity
+}
+
+// A poll, and the candidates that it gave.
+spec data Outcome<T> { poll: Poll<T>, candidates: List<Candidate<List<T>>> }
+
+spec fn Outcome.is_true<T: Equal + Copy + Owned>(self) -> Bool {
+  has_true_votes(@poll, @candidates)
+    and are_ranked(@candidates)
+    and @candidates.all_distinct(candidate => candidate.output)
+}
+
+spec fn Outcome.reorders<T: Equal + Copy + Owned>(self, other: Outcome<T>) -> Bool {
+  is_reordering(@poll, other.poll) and @is_true() and other.is_true()
+}
+
+proof fn same_backers<T: Equal + Copy + Owned>(
+  poll: Poll<T>,
+  other: Poll<T>,
+  example: Example<List<T>>,
+  output: [T],
+) {
+  require is_reordering(poll, other)
+  claim backs(poll, example, output) == backs(other, example, output)
+
+  prove poll.is_stored() == other.is_stored()
+
+  distance = poll.distance(example)
+  permutation_filter(
+    poll.examples,
+    other.examples,
+    stored => poll.fits(stored) and poll.distance(stored) < distance,
+  )
+  prove poll.count_closer(distance) == other.count_closer(distance)
+}
+
+proof fn fair_is_backed<T: Equal + Copy + Owned>(poll: Poll<T>, vote: Vote<List<T>>, output: [T]) {
+  require is_fair(poll, vote, output)
+  claim vote.example < poll.examples.size and backs(poll, poll.examples[vote.example], output)
+
+  prove poll.puzzle(poll.examples[vote.example])
+    .is_cut_by(Cutting<T> { pieces: vote.pieces }.pieces)
+}
+
+proof fn counts_backers<T: Equal + Copy + Owned>(ours: Outcome<T>, one: Candidate<List<T>>) {
+  spec poll = ours.poll
+
+  require ours.is_true(), ours.candidates.has(one)
+
+  claim one.votes.size == poll.examples.count(example => backs(poll, example, one.output))
+
+  owed = range_list(0, poll.examples.size).filter(at => backs(poll, poll.examples[at], one.output))
+  cast = one.votes.map(vote => Int(vote.example))
+  prove outcome.are_fair(poll, one.votes, one.output)
+  prove every vote in one.votes { owed.has(vote.example) } by {
+    fair_is_backed(poll, vote, one.output)
+  }
+
+  prove every at in owed { cast.has(at) } by { prove has_vote_of(one.votes, at) }
+  pigeonhole(one.votes, vote => Int(vote.example), owed)
+  pigeonhole(owed, at => at, cast)
+  prove owed.size == poll.examples.count(example => backs(poll, example, one.output))
+}
+
+// Whether each of the votes has a twin, in as many pieces and from as far away.
+spec fn have_twins<S>(votes: [Vote<S>], others: [Vote<S>]) -> Bool {
+  every vote in votes {
+    any twin in others {
+      twin.pieces.size == vote.pieces.size and twin.distance == vote.distance
+    }
+  }
+}
+
+spec fn are_alike<S>(a: [Vote<S>], b: [Vote<S>]) -> Bool {
+  a.size == b.size and have_twins(a, b) and have_twins(b, a)
+}
+
+proof fn vote_has_twin<T: Equal + Copy + Owned>(
+  poll: Poll<T>,
+  theirs: Outcome<T>,
+  vote: Vote<List<T>>,
+  output: List<T>,
+) {
+  spec other = theirs.poll
+
+  require is_reordering(poll, other), theirs.is_true(), is_fair(poll, vote, output)
+
+  claim any candidate in theirs.candidates {
+    candidate.output == output and have_twins([vote], candidate.votes)
+  }
+
+  fair_is_backed(poll, vote, output)
+  example = poll.examples[vote.example]
+  same_backers(poll, other, example, output)
+  prove other.examples.has(example)
+  if other.examples.find(example) is some(at) {
+    prove backs(other, other.examples[at], output)
+    if theirs.candidates.first_where(one => one.output == output and has_vote_of(one.votes, at))
+        is some(candidate) {
+      if candidate.votes.first_where(twin => twin.example == at) is some(twin) {
+        prove is_fair(other, twin, output)
+        prove poll.puzzle(example).is_cut_by(Cutting<T> { pieces: vote.pieces }.pieces)
+        prove poll.puzzle(example).is_cut_by(Cutting<T> { pieces: twin.pieces }.pieces)
+        prove twin.pieces.size == vote.pieces.size and twin.distance == vote.distance
+        prove have_twins([vote], candidate.votes)
+      }
+    }
+  }
+}
+
+proof fn candidate_has_twin<T: Equal + Copy + Owned>(
+  ours: Outcome<T>,
+  theirs: Outcome<T>,
+  one: Candidate<List<T>>,
+) {
+  require ours.reorders(theirs), ours.candidates.has(one)
+  claim any twin in theirs.candidates { twin.output == one.output }
+  claim every twin in theirs.candidates {
+    twin.output != one.output or have_twins(one.votes, twin.votes)
+  }
+
+  prove outcome.are_fair(ours.poll, one.votes, one.output)
+  prove every vote in one.votes {
+    any twin in theirs.candidates { twin.output == one.output and have_twins([vote], twin.votes) }
+  } by {
+    vote_has_twin(ours.poll, theirs, vote, one.output)
+  }
+
+  vote_has_twin(ours.poll, theirs, one.votes[0], one.output)
+}
+
+proof fn twins_are_alike<T: Equal + Copy + Owned>(
+  ours: Outcome<T>,
+  theirs: Outcome<T>,
+  one: Candidate<List<T>>,
+  twin: Candidate<List<T>>,
+) {
+  require ours.reorders(theirs),
+    ours.candidates.has(one),
+    theirs.candidates.has(twin),
+    one.output == twin.output
+  claim are_alike(one.votes, twin.votes)
+
+  candidate_has_twin(ours, theirs, one)
+  candidate_has_twin(theirs, ours, twin)
+  counts_backers(ours, one)
+  counts_backers(theirs, twin)
+  (poll, other) = (ours.poll, theirs.poll)
+  prove every example in other.examples {
+    backs(poll, example, one.output) == backs(other, example, one.output)
+  } by {
+    same_backers(poll, other, example, one.output)
+  }
+
+  permutation_filter(poll.examples, other.examples, example => backs(poll, example, one.output))
+}
+
+proof fn alike_beat_alike<S>(a: [Vote<S>], b: [Vote<S>], a_twin: [Vote<S>], b_twin: [Vote<S>]) {
+  require are_alike(a, a_twin), are_alike(b, b_twin)
+  claim beats(a, b) == beats(a_twin, b_twin)
+}
+
+// Each candidate that beats ours has a twin that beats its twin.
+proof fn twin_ranks_no_higher<T: Equal + Copy + Owned>(
+  ours: Outcome<T>,
+  theirs: Outcome<T>,
+  one: Candidate<List<T>>,
+  twin: Candidate<List<T>>,
+) {
+  require ours.reorders(theirs),
+    ours.candidates.has(one),
+    theirs.candidates.has(twin),
+    one.output == twin.output
+  claim one.rank <= twin.rank
+
+  twins_are_alike(ours, theirs, one, twin)
+  better = ours.candidates.filter(rival => beats(rival.votes, one.votes))
+  outputs =
+    theirs.candidates.filter(rival => beats(rival.votes, twin.votes)).map(rival => rival.output)
+  prove every rival in better { outputs.has(rival.output) } by {
+    candidate_has_twin(ours, theirs, rival)
+    if theirs.candidates.first_where(other => other.output == rival.output) is some(rival_twin) {
+      twins_are_alike(ours, theirs, rival, rival_twin)
+      alike_beat_alike(rival.votes, one.votes, rival_twin.votes, twin.votes)
+    }
+  }
+
+  pigeonhole(better, rival => rival.output, outputs)
+}
+
+proof fn outcomes_agree<T: Equal + Copy + Owned>(ours: Outcome<T>, theirs: Outcome<T>) {
+  require ours.reorders(theirs)
+  claim every one in ours.candidates {
+    any twin in theirs.candidates {
+      twin.output == one.output and twin.votes.size == one.votes.size and twin.rank == one.rank
+    }
+  } by {
+    candidate_has_twin(ours, theirs, one)
+    if theirs.candidates.first_where(other => other.output == one.output) is some(twin) {
+      twins_are_alike(ours, theirs, one, twin)
+      twin_ranks_no_higher(ours, theirs, one, twin)
+      twin_ranks_no_higher(theirs, ours, twin, one)
+    }
+  }
+}

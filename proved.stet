@@ -1,0 +1,39 @@
+// This file is only here for its proofs. The package's users can't import it.
+
+part proofs/order
+
+import ./analogy { Example, Similarity, VoterCount }
+import ./electorate { Poll }
+import ./outcome { backs, has_true_votes, has_vote_of, is_fair }
+import ./proportion { Cutting }
+import ./ranking { Candidate, Vote, are_ranked, beats }
+
+// The order of the examples changes no candidate, count of votes or rank. Since the two lists can
+// trade places, it adds no candidate either.
+pub proof fn order_changes_nothing<T: Key + Copy + Owned>(
+  examples: [Example<List<T>>],
+  shuffled: [Example<List<T>>],
+  input: [T],
+  voters: VoterCount,
+  similarity: Similarity,
+) {
+  require is_permutation(examples, shuffled)
+  claim if analogy.predict(examples, input, voters, similarity) returns ours
+      and analogy.predict(shuffled, input, voters, similarity) returns theirs {
+    every one in ours {
+      any other in theirs {
+        other.output == one.output and other.votes.size == one.votes.size and other.rank == one.rank
+      }
+    }
+  }
+
+  poll = Poll<T> { examples, input, wanted: voters, similarity }
+  if analogy.predict(examples, input, voters, similarity) returns ours
+      and analogy.predict(shuffled, input, voters, similarity) returns theirs {
+    reordered = Poll { ..poll, examples: shuffled }
+    outcomes_agree(
+      Outcome<T> { poll, candidates: ours },
+      Outcome<T> { poll: reordered, candidates: theirs },
+    )
+  }
+}
