@@ -232,6 +232,16 @@ pub fn solve_text(
   extra_pieces: Size = 0,
   max_solutions: Size? = none,
 ) -> List<Solution<Text>> fails TooManySolutions {
+  spec of_chars =
+    solve(first.char_list(), second.char_list(), third.char_list(), extra_pieces, max_solutions)
+  claim if of_chars fails problem { fails problem }
+  claim if of_chars returns expected {
+    succeeds and result.size == expected.size and every i, solution in result {
+      spells(solution.fourth, expected[i].fourth)
+        and spell_pieces(solution.pieces, expected[i].pieces)
+    }
+  }
+
   solutions =
     solve(first.char_list(), second.char_list(), third.char_list(), extra_pieces, max_solutions)
   solutions.map(solution => Solution<Text> {
@@ -248,16 +258,56 @@ pub fn predict_text(
   similarity: Similarity = :edits,
   max_solutions: Size? = none,
 ) -> List<Candidate<Text>> fails TooManySolutions {
-  spelled = examples.map(example => Example<List<Char>> {
-    input: example.input.char_list(),
-    output: example.output.char_list(),
-  })
+  spec of_chars = predict(as_chars(examples), input.char_list(), voters, similarity, max_solutions)
+  claim if of_chars fails problem { fails problem }
+  claim if of_chars returns expected {
+    succeeds and result.size == expected.size and every i, candidate in result {
+      spells(candidate.output, expected[i].output)
+        and candidate.rank == expected[i].rank
+        and spell_votes(candidate.votes, expected[i].votes)
+    }
+  }
 
-  candidates = predict(spelled, input.char_list(), voters, similarity, max_solutions)
+  candidates = predict(as_chars(examples), input.char_list(), voters, similarity, max_solutions)
   candidates.map(candidate => Candidate<Text> {
     output: Text.from_chars(candidate.output),
     rank: candidate.rank,
     votes: candidate.votes.map(text_vote),
+  })
+}
+
+spec fn spells(text: Str, chars: [Char]) -> Bool {
+  utf8_chars(text) == chars.map(char => Int(u32(char)))
+}
+
+spec fn spell_pieces(texts: [Piece<Text>], pieces: [Piece<List<Char>>]) -> Bool {
+  texts.size == pieces.size and every i, text in texts { spells_piece(text, pieces[i]) }
+}
+
+spec fn spells_piece(text: Piece<Text>, piece: Piece<List<Char>>) -> Bool {
+  match (text, piece) {
+    (:carried(a, b), :carried(x, y)) | (:exchanged(a, b), :exchanged(x, y)) =>
+      spells(a, x) and spells(b, y)
+    else => false
+  }
+}
+
+spec fn spell_votes(texts: [Vote<Text>], votes: [Vote<List<Char>>]) -> Bool {
+  texts.size == votes.size and every i, text in texts {
+    text.example == votes[i].example
+      and text.distance == votes[i].distance
+      and spell_pieces(text.pieces, votes[i].pieces)
+  }
+}
+
+fn as_chars(examples: [Example<Text>]) -> List<Example<List<Char>>> {
+  claim result.size == examples.size and every i, example in examples {
+    spells(example.input, result[i].input) and spells(example.output, result[i].output)
+  }
+
+  examples.map(example => Example<List<Char>> {
+    input: example.input.char_list(),
+    output: example.output.char_list(),
   })
 }
 
