@@ -1,6 +1,6 @@
 // Turns the positions where the given sequences are cut into pieces.
 
-import ./proportion { Piece, Puzzle, joined, rebuilds }
+import ./proportion { Piece, Puzzle, Spelling, joined, rebuilds }
 import ./reach { Kind, Point }
 import ./walk
 
@@ -77,8 +77,9 @@ pub fn to_pieces<T: Equal + Copy + Owned>(
   first: [T],
   second: [T],
   third: [T],
-  fourth: ProofOnly<List<T>>,
+  spelling: ProofOnly<Spelling<T>>,
 ) -> List<Piece<List<T>>> {
+  spec fourth = spelling.symbols
   spec puzzle = Puzzle<T> { first, second, third }
   spec last = Cut { kind: :carried, first: first.size, second: second.size, third: third.size }
   spec is_true = are_cuts(puzzle, fourth, old cuts, last)
@@ -94,7 +95,7 @@ pub fn to_pieces<T: Equal + Copy + Owned>(
     invariant if is_true { are_closed(puzzle, fourth, cuts) }
 
     if cuts[at].kind is :exchanged {
-      narrow(edit cuts, at, first, second, proof_only(puzzle), fourth)
+      narrow(edit cuts, at, first, second, proof_only(puzzle), spelling)
     }
   }
 
@@ -138,8 +139,9 @@ fn narrow<T: Equal>(
   first: [T],
   second: [T],
   puzzle: ProofOnly<Puzzle<T>>,
-  fourth: ProofOnly<List<T>>,
+  spelling: ProofOnly<Spelling<T>>,
 ) {
+  spec fourth = spelling.symbols
   spec is_true = are_closed(puzzle, fourth, old cuts)
   proved require puzzle.first == first,
     puzzle.second == second,

@@ -68,6 +68,10 @@ pub spec fn rebuilds<T: Equal + Copy + Owned>(
 // Any pieces at all, so that a claim can speak of the ways to cut that the code didn't return.
 pub spec data Cutting<T> { pieces: List<Piece<List<T>>> }
 
+// A sequence that only proofs keep. Unlike those of a bare proof-only List, its symbols are known
+// to be ones that code can hold.
+pub spec data Spelling<T> { symbols: List<T> }
+
 // The three given sequences, as claims speak of them.
 pub spec data Puzzle<T> { first: List<T>, second: List<T>, third: List<T> }
 

@@ -37,3 +37,22 @@ pub proof fn order_changes_nothing<T: Key + Copy + Owned>(
     )
   }
 }
+
+pub data Part { code: Text, size: Int }
+
+// A generic function's claims are only proved for the types that it's used with. This has them
+// proved for each kind of symbol that README.md names, for `predict` and all that it calls.
+pub fn use_each_kind_of_symbol() {
+  use_symbol<Char>()
+  use_symbol<u8>()
+  use_symbol<Int>()
+  use_symbol<Text>()
+  use_symbol<Part>()
+}
+
+fn use_symbol<T: Key + Copy + Owned>() {
+  claim succeeds
+
+  proof order_changes_nothing<T>([], [], [], 1, :edits)
+  _ = analogy.predict<T>([], [])
+}

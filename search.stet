@@ -8,7 +8,7 @@
 part proofs/goals, proofs/paths
 
 import ./cuts { Cut, are_cuts, is_piece }
-import ./proportion { Cutting, Cuttings, Piece, Puzzle, joined }
+import ./proportion { Cutting, Cuttings, Piece, Puzzle, Spelling, joined }
 import ./reach { Kind, Point, Reach }
 import ./walk
 
@@ -48,7 +48,7 @@ fn Path.cuts(self) -> List<Cut> {
 }
 
 // The paths that have spelled the same start of a fourth sequence.
-type Branch<T> { paths: List<Path>, spelled: ProofOnly<List<T>> }
+type Branch<T> { paths: List<Path>, spelling: ProofOnly<Spelling<T>> }
 
 type Search<T> { first: [T], second: [T], third: [T], reach: Reach }
 
@@ -77,13 +77,14 @@ pub fn find_all<T: Key + Copy + Owned>(
   search = Search { first, second, third, reach }
 
   var found = List<List<Piece<List<T>>>>()
-  var branches = [Branch<T> { paths: search.starts(), spelled: proof_only([]) }].list()
+  var branches =
+    [Branch<T> { paths: search.starts(), spelling: proof_only(Spelling { symbols: [] }) }].list()
   while branches.pop() is some(branch) {
     invariant every pieces in found {
       puzzle.is_cut_by(pieces) and puzzle.is_near_best(pieces.size, extra_pieces)
     }
 
-    invariant every open in branches { search.are_live(open.paths, open.spelled) }
+    invariant every open in branches { search.are_live(open.paths, open.spelled()) }
 
     invariant every pieces in found { pieces.size <= second.size + third.size }
     invariant if max_solutions is some(most) { found.size <= most }
@@ -93,14 +94,15 @@ pub fn find_all<T: Key + Copy + Owned>(
     spec (start, found_before) = (branch, found)
     prove search.misses_nothing(branches + [start], found)
 
-    Branch { paths: seeds, spelled } = take branch
+    Branch { paths: seeds, spelling } = take branch
+    spec spelled = spelling.symbols
     prove is_new(spelled, branches, found) and are_apart(branches, found)
-    paths = search.spread(seeds, spelled)
+    paths = search.spread(seeds, spelling)
     finished = paths.filter(path => search.is_end(path.point))
     if finished.min_by(path => path.pieces) is some(path) {
       prove search.is_live(path, spelled)
       proof unfold path.has_spelled(puzzle, spelled)
-      found.push(cuts.to_pieces(path.cuts(), first, second, third, spelled))
+      found.push(cuts.to_pieces(path.cuts(), first, second, third, spelling))
       if max_solutions is some(limit) and found.size > limit {
         prove puzzle.has_solutions(Cuttings<T> { all: found }.all, extra_pieces)
         fail TooManySolutions { limit }
@@ -116,9 +118,9 @@ pub fn find_all<T: Key + Copy + Owned>(
     }
 
     spec spread = paths
-    groups = search.spell_next(paths, spelled)
+    groups = search.spell_next(paths, spelling)
     spec (others, forks) = (branches, groups)
-    fork(edit branches, groups, spelled)
+    fork(edit branches, groups, spelling)
     proof forks_are_apart(others, branches[others.size..], forks, spelled, found)
     prove identical(branches, others + branches[others.size..])
     prove every goal: Goal<T> {
@@ -169,14 +171,18 @@ fn Search.starts<T: Equal>(self) -> List<Path> {
 fn fork<T: Key + Copy + Owned>(
   edit branches: List<Branch<T>>,
   take groups: Map<T, List<Path>>,
-  spelled: ProofOnly<List<T>>,
+  spelling: ProofOnly<Spelling<T>>,
 ) {
+  spec spelled = spelling.symbols
   spec others = old branches
   claim branches.size >= others.size and identical(branches[..others.size], others)
   claim are_forks(branches[others.size..], groups, spelled)
 
   for symbol, group in take groups {
-    branches.push(Branch { paths: group, spelled: proof_only(spelled + [symbol]) })
+    branches.push(Branch {
+      paths: group,
+      spelling: proof_only(Spelling { symbols: spelled + [symbol] }),
+    })
   }
 }
 
@@ -200,8 +206,9 @@ fn Search.is_end(self, point: Point) -> Bool {
 fn Search.spread<T: Equal>(
   self,
   take seeds: List<Path>,
-  spelled: ProofOnly<List<T>>,
+  spelling: ProofOnly<Spelling<T>>,
 ) -> List<Path> {
+  spec spelled = spelling.symbols
   proved require @reach.is_exact(@puzzle()), @are_live(seeds, spelled)
   claim @are_live(result, spelled) and @are_spread(result)
   claim every seed in seeds { reaches(result, seed.point, seed.pieces) }
@@ -247,8 +254,9 @@ fn Search.spread<T: Equal>(
 fn Search.spell_next<T: Key + Copy + Owned>(
   self,
   take paths: List<Path>,
-  spelled: ProofOnly<List<T>>,
+  spelling: ProofOnly<Spelling<T>>,
 ) -> Map<T, List<Path>> {
+  spec spelled = spelling.symbols
   proved require @reach.is_exact(@puzzle()), @are_live(paths, spelled)
   claim every symbol, group in result { @are_live(group, spelled + [symbol]) }
   claim @have_copied(paths, result)

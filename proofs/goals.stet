@@ -39,7 +39,7 @@ spec fn any_leads_to<T: Equal>(
 }
 
 spec fn is_ahead<T: Equal>(puzzle: Puzzle<T>, goal: Goal<T>, branches: [Branch<T>]) -> Bool {
-  any open in branches { any_leads_to(puzzle, open.paths, open.spelled, goal) }
+  any open in branches { any_leads_to(puzzle, open.paths, open.spelled(), goal) }
 }
 
 spec fn Search.misses_nothing<T: Equal + Copy + Owned>(
@@ -264,7 +264,7 @@ proof fn passes_goal_on<T: Key + Copy + Owned>(
         fewer_pieces_lead(puzzle, other, path.pieces, goal)
       }
 
-      prove any_leads_to(puzzle, group, added[at].spelled, goal)
+      prove any_leads_to(puzzle, group, added[at].spelled(), goal)
     }
   }
 }

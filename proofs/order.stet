@@ -100,18 +100,21 @@ proof fn vote_has_twin<T: Equal + Copy + Owned>(
   fair_is_backed(poll, vote, output)
   example = poll.examples[vote.example]
   same_backers(poll, other, example, output)
-  prove other.examples.has(example)
-  if other.examples.find(example) is some(at) {
-    prove backs(other, other.examples[at], output)
-    if theirs.candidates.first_where(one => one.output == output and has_vote_of(one.votes, at))
-        is some(candidate) {
-      if candidate.votes.first_where(twin => twin.example == at) is some(twin) {
-        prove is_fair(other, twin, output)
-        prove poll.puzzle(example).is_cut_by(Cutting<T> { pieces: vote.pieces }.pieces)
-        prove poll.puzzle(example).is_cut_by(Cutting<T> { pieces: twin.pieces }.pieces)
-        prove twin.pieces.size == vote.pieces.size and twin.distance == vote.distance
-        prove have_twins([vote], candidate.votes)
-      }
+  at = other.examples.find(example) else other.examples.size
+  prove at < other.examples.size and other.examples[at] == example
+  prove backs(other, other.examples[at], output)
+
+  found = theirs.candidates.first_where(one => one.output == output and has_vote_of(one.votes, at))
+  prove found is not none
+  if found is some(candidate) {
+    its_vote = candidate.votes.first_where(twin => twin.example == at)
+    prove its_vote is not none
+    if its_vote is some(twin) {
+      prove is_fair(other, twin, output)
+      prove poll.puzzle(example).is_cut_by(Cutting<T> { pieces: vote.pieces }.pieces)
+      prove poll.puzzle(example).is_cut_by(Cutting<T> { pieces: twin.pieces }.pieces)
+      prove twin.pieces.size == vote.pieces.size and twin.distance == vote.distance
+      prove have_twins([vote], candidate.votes)
     }
   }
 }

@@ -6,6 +6,8 @@ spec fn Search.puzzle(self) -> Puzzle<T> {
   Puzzle { first: @first, second: @second, third: @third }
 }
 
+spec fn Branch.spelled(self) -> [T] { @spelling.symbols }
+
 // The cuts, earliest first.
 spec fn listed(trail: Trail) -> [Cut] {
   claim result.size >= 1
@@ -111,7 +113,7 @@ spec fn is_new<T: Equal + Copy + Owned>(
   branches: [Branch<T>],
   found: [List<Piece<List<T>>>],
 ) -> Bool {
-  (every open in branches { diverge(open.spelled, spelled) })
+  (every open in branches { diverge(open.spelled(), spelled) })
     and every pieces in found { not spelled.is_prefix_of(joined(pieces, :fourth)) }
 }
 
@@ -124,10 +126,10 @@ spec fn are_apart<T: Equal + Copy + Owned>(
     every i in 0..j { joined(found[i], :fourth) != joined(found[j], :fourth) }
   })
     and (every j in 0..branches.size {
-      every i in 0..j { diverge(branches[i].spelled, branches[j].spelled) }
+      every i in 0..j { diverge(branches[i].spelled(), branches[j].spelled()) }
     })
     and every open in branches {
-      every pieces in found { not open.spelled.is_prefix_of(joined(pieces, :fourth)) }
+      every pieces in found { not open.spelled().is_prefix_of(joined(pieces, :fourth)) }
     }
 }
 
@@ -138,7 +140,7 @@ spec fn are_forks<T: Key + Copy + Owned>(
   spelled: [T],
 ) -> Bool {
   added.size == groups.size and every at, entry in groups.entry_list() {
-    identical(added[at].paths, entry.value) and added[at].spelled == spelled + [entry.key]
+    identical(added[at].paths, entry.value) and added[at].spelled() == spelled + [entry.key]
   }
 }
 
@@ -150,7 +152,7 @@ proof fn forks_are_apart<T: Key + Copy + Owned>(
   found: [List<Piece<List<T>>>],
 ) {
   require are_forks(added, groups, spelled), are_apart(branches, found)
-  require every open in branches { diverge(open.spelled, spelled) }
+  require every open in branches { diverge(open.spelled(), spelled) }
   require every pieces in found {
     joined(pieces, :fourth) == spelled or not spelled.is_prefix_of(joined(pieces, :fourth))
   }
@@ -158,14 +160,14 @@ proof fn forks_are_apart<T: Key + Copy + Owned>(
   claim are_apart(branches + added, found)
 
   prove every new in added {
-    new.spelled.size == spelled.size + 1 and spelled.is_prefix_of(new.spelled)
+    new.spelled().size == spelled.size + 1 and spelled.is_prefix_of(new.spelled())
   }
 
-  prove every new in added { is_new(new.spelled, branches, found) }
+  prove every new in added { is_new(new.spelled(), branches, found) }
   prove every j in 0..added.size {
-    every i in 0..j { diverge(added[i].spelled, added[j].spelled) }
+    every i in 0..j { diverge(added[i].spelled(), added[j].spelled()) }
   } by {
     prove groups.entry_list()[i].key != groups.entry_list()[j].key
-    prove added[i].spelled[spelled.size] != added[j].spelled[spelled.size]
+    prove added[i].spelled()[spelled.size] != added[j].spelled()[spelled.size]
   }
 }
