@@ -41,6 +41,7 @@ pub fn solve<T: Key + Copy + Owned>(
   max_solutions: Size? = none,
 ) -> List<Solution<List<T>>> fails TooManySolutions {
   spec puzzle = Puzzle<T> { first, second, third }
+  claim terminates
 
   // It fails exactly when there are more solutions than the caller's limit.
   claim fails
@@ -112,6 +113,7 @@ pub fn predict<T: Key + Copy + Owned>(
   max_solutions: Size? = none,
 ) -> List<Candidate<List<T>>> fails TooManySolutions {
   spec poll = Poll<T> { examples, input, wanted: voters, similarity }
+  claim terminates
 
   // It fails exactly when an example that votes has more solutions than the caller's limit.
   claim fails
@@ -234,6 +236,7 @@ pub fn solve_text(
 ) -> List<Solution<Text>> fails TooManySolutions {
   spec of_chars =
     solve(first.char_list(), second.char_list(), third.char_list(), extra_pieces, max_solutions)
+  claim terminates
   claim if of_chars fails problem { fails problem }
   claim if of_chars returns expected {
     succeeds and result.size == expected.size and every i, solution in result {
@@ -259,6 +262,7 @@ pub fn predict_text(
   max_solutions: Size? = none,
 ) -> List<Candidate<Text>> fails TooManySolutions {
   spec of_chars = predict(as_chars(examples), input.char_list(), voters, similarity, max_solutions)
+  claim terminates
   claim if of_chars fails problem { fails problem }
   claim if of_chars returns expected {
     succeeds and result.size == expected.size and every i, candidate in result {

@@ -252,13 +252,18 @@ pub fn Reach.of<T: Equal + Copy + Owned>(
       and not finishes_in(puzzle, reach.budget - extra_pieces - 1)
   }
 
+  claim terminates
+
   if not is_solvable(first, second, third) { return none }
 
+  proof solvable_when_dealt(puzzle)
+  spec most = enough_pieces(puzzle)
   var reach = Reach { budget: 0, layers: [] }
   while not Kind.all.any(kind => reach.can_finish(Point.start(kind), 1)) {
     invariant reach.budget == reach.layers.size and reach.has_true_layers(puzzle)
     invariant reach.is_exact(puzzle)
     invariant not finishes_in(puzzle, reach.budget - 1)
+    decreases most - reach.budget
 
     reach.add_layer(first, second, third)
     reach.budget += 1

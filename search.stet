@@ -5,7 +5,7 @@
 // same thing together. Each solution is therefore found once. It only steps where the Reach says
 // that the end can be reached, so there are no dead ends either.
 
-part proofs/goals, proofs/paths
+part proofs/goals, proofs/paths, proofs/work
 
 import ./cuts { Cut, are_cuts, is_piece }
 import ./proportion { Cutting, Cuttings, Piece, Puzzle, Spelling, joined }
@@ -34,11 +34,14 @@ fn Path.start(kind: Kind) -> Path {
 
 fn Path.cuts(self) -> List<Cut> {
   claim result == listed(@trail)
+  claim terminates
 
   var found = [@trail.cut].list(), rest = @trail.earlier
   while rest is some(trail) {
     invariant listed(@trail)
       == (if rest is some(earlier) { listed(earlier) } else { [] }) + found.reversed()
+
+    decreases if rest is some(earlier) { listed(earlier).size } else { 0 }
 
     found.push(trail.cut)
     rest = trail.earlier
@@ -72,6 +75,8 @@ pub fn find_all<T: Key + Copy + Owned>(
   claim if succeeds { (result.size > 0) == puzzle.has_solution() }
   claim if succeeds { puzzle.is_covered_by(result, extra_pieces) }
 
+  claim terminates
+
   reach = Reach.of(first, second, third, extra_pieces) else return []
   proof walk.no_cutting_is_shorter(puzzle, reach.budget - extra_pieces)
   search = Search { first, second, third, reach }
@@ -90,6 +95,7 @@ pub fn find_all<T: Key + Copy + Owned>(
     invariant if max_solutions is some(most) { found.size <= most }
     invariant are_apart(branches, found)
     invariant search.misses_nothing(branches, found)
+    decreases search.work_left(branches)
 
     spec (start, found_before) = (branch, found)
     prove search.misses_nothing(branches + [start], found)
@@ -122,6 +128,7 @@ pub fn find_all<T: Key + Copy + Owned>(
     spec (others, forks) = (branches, groups)
     fork(edit branches, groups, spelling)
     proof forks_are_apart(others, branches[others.size..], forks, spelled, found)
+    proof forks_are_less_work(search, branches[others.size..], forks, spelled)
     prove identical(branches, others + branches[others.size..])
     prove every goal: Goal<T> {
       if search.is_wanted(goal) { is_met(goal, found) or is_ahead(puzzle, goal, branches) }
@@ -213,6 +220,8 @@ fn Search.spread<T: Equal>(
   claim @are_live(result, spelled) and @are_spread(result)
   claim every seed in seeds { reaches(result, seed.point, seed.pieces) }
 
+  claim terminates
+
   var best = Map<Point, Path>()
   while seeds.pop() is some(path) {
     invariant @are_live(seeds, spelled)
@@ -226,6 +235,8 @@ fn Search.spread<T: Equal>(
         }
       }
     }
+
+    decreases seeds.sum(seed => @seed_work(seed))
 
     point = path.point
     if best.get(point) is some(known) and known.pieces <= path.pieces { continue }
@@ -260,10 +271,15 @@ fn Search.spell_next<T: Key + Copy + Owned>(
   proved require @reach.is_exact(@puzzle()), @are_live(paths, spelled)
   claim every symbol, group in result { @are_live(group, spelled + [symbol]) }
   claim @have_copied(paths, result)
+  claim every symbol, _ in result { @symbols().has(symbol) and spelled.size < @symbols().size }
 
   var groups = Map<T, List<Path>>()
   for at, path in take paths {
     invariant @have_copied((old paths)[..at], groups)
+    invariant every symbol, _ in groups {
+      @symbols().has(symbol) and spelled.size < @symbols().size
+    }
+
     invariant every symbol, group in groups { @are_live(group, spelled + [symbol]) }
 
     point = path.point

@@ -242,3 +242,22 @@ proof fn solvable_when_dealt<T: Equal + Copy + Owned>(puzzle: Puzzle<T>) {
     prove puzzle.is_cut_by(dealt.pieces)
   }
 }
+
+// A number of pieces that's sure to be enough.
+spec fn enough_pieces<T: Equal + Copy + Owned>(puzzle: Puzzle<T>) -> Int {
+  opaque
+
+  require can_deal(puzzle, puzzle.first.size, puzzle.second.size, puzzle.third.size)
+  claim every count: Int { count < result or finishes_in(puzzle, count) } by {
+    walk.cutting_is_walk(
+      puzzle,
+      dealt_pieces(puzzle, puzzle.first.size, puzzle.second.size, puzzle.third.size),
+    )
+    if result <= count {
+      walk.more_pieces_finish(puzzle, 0, 0, 0, result - 1, count - 1)
+      walk.more_pieces_finish(swapped(puzzle), 0, 0, 0, result - 1, count - 1)
+    }
+  }
+
+  max(dealt_pieces(puzzle, puzzle.first.size, puzzle.second.size, puzzle.third.size).size, 1)
+}
