@@ -5,6 +5,7 @@ pub module
 part proofs/tally
 
 import ./proportion { Puzzle, counts_balance, is_balanced, joined, rebuild, rebuilds }
+import ./reach { too_long }
 import ./search
 import ./electorate { Poll, Voter }
 import ./outcome { are_fair, has_vote_of, is_best }
@@ -42,6 +43,7 @@ pub fn solve<T: Key + Copy + Owned>(
 ) -> List<Solution<List<T>>> fails TooManySolutions {
   spec puzzle = Puzzle<T> { first, second, third }
   claim terminates
+  claim never panics except [too_long]
 
   // It fails exactly when there are more solutions than the caller's limit.
   claim fails
@@ -114,6 +116,7 @@ pub fn predict<T: Key + Copy + Owned>(
 ) -> List<Candidate<List<T>>> fails TooManySolutions {
   spec poll = Poll<T> { examples, input, wanted: voters, similarity }
   claim terminates
+  claim never panics except [too_long]
 
   // It fails exactly when an example that votes has more solutions than the caller's limit.
   claim fails
@@ -237,6 +240,7 @@ pub fn solve_text(
   spec of_chars =
     solve(first.char_list(), second.char_list(), third.char_list(), extra_pieces, max_solutions)
   claim terminates
+  claim never panics except [too_long]
   claim if of_chars fails problem { fails problem }
   claim if of_chars returns expected {
     succeeds and result.size == expected.size and every i, solution in result {
@@ -263,6 +267,7 @@ pub fn predict_text(
 ) -> List<Candidate<Text>> fails TooManySolutions {
   spec of_chars = predict(as_chars(examples), input.char_list(), voters, similarity, max_solutions)
   claim terminates
+  claim never panics except [too_long]
   claim if of_chars fails problem { fails problem }
   claim if of_chars returns expected {
     succeeds and result.size == expected.size and every i, candidate in result {

@@ -15,7 +15,7 @@ pub fn Cut.at(point: Point) -> Cut {
   }
 }
 
-fn Cut.moved(self, by: Int) -> Cut {
+inline fn Cut.moved(self, by: Int) -> Cut {
   Cut { kind: @kind, first: @first + by, second: @second + by, third: @third + by }
 }
 
@@ -72,7 +72,7 @@ spec fn are_closed<T: Equal>(puzzle: Puzzle<T>, fourth: [T], cuts: [Cut]) -> Boo
 }
 
 // Returns the pieces that start at the cuts, whose kinds have to alternate.
-pub fn to_pieces<T: Equal + Copy + Owned>(
+internal fn to_pieces<T: Equal + Copy + Owned>(
   take cuts: List<Cut>,
   first: [T],
   second: [T],
@@ -82,17 +82,15 @@ pub fn to_pieces<T: Equal + Copy + Owned>(
   spec fourth = spelling.symbols
   spec puzzle = Puzzle<T> { first, second, third }
   spec last = Cut { kind: :carried, first: first.size, second: second.size, third: third.size }
-  spec is_true = are_cuts(puzzle, fourth, old cuts, last)
-  claim if is_true { rebuilds(result, first, second, third, fourth) }
-  claim if is_true {
-    result.size <= cuts.size and result.size <= second.size + third.size
-  }
+  proved require are_cuts(puzzle, fourth, cuts, last)
+  claim rebuilds(result, first, second, third, fourth)
+  claim result.size <= cuts.size and result.size <= second.size + third.size
 
   count = cuts.size
   cuts.push(Cut { kind: :carried, first: first.size, second: second.size, third: third.size })
   for at in 0..count {
     invariant cuts.size == count + 1
-    invariant if is_true { are_closed(puzzle, fourth, cuts) }
+    invariant are_closed(puzzle, fourth, cuts)
 
     if cuts[at].kind is :exchanged {
       narrow(edit cuts, at, first, second, proof_only(puzzle), spelling)
@@ -101,22 +99,18 @@ pub fn to_pieces<T: Equal + Copy + Owned>(
 
   var pieces = List<Piece<List<T>>>()
   for at in 0..count {
-    invariant if is_true {
-      rebuilds(
-        pieces,
-        first[..cuts[at].first],
-        second[..cuts[at].second],
-        third[..cuts[at].third],
-        fourth[..cuts[at].fourth()],
-      )
-    }
+    invariant rebuilds(
+      pieces,
+      first[..cuts[at].first],
+      second[..cuts[at].second],
+      third[..cuts[at].third],
+      fourth[..cuts[at].fourth()],
+    )
 
-    invariant if is_true {
-      pieces.size <= at and pieces.size <= cuts[at].second + cuts[at].third
-    }
+    invariant pieces.size <= at and pieces.size <= cuts[at].second + cuts[at].third
 
     (start, end) = (cuts[at], cuts[at + 1])
-    prove if is_true { is_piece(puzzle, fourth, start, end) }
+    prove is_piece(puzzle, fourth, start, end)
     of_first = first[start.first..end.first]
     of_second = second[start.second..end.second]
     of_third = third[start.third..end.third]
@@ -142,20 +136,19 @@ fn narrow<T: Equal>(
   spelling: ProofOnly<Spelling<T>>,
 ) {
   spec fourth = spelling.symbols
-  spec is_true = are_closed(puzzle, fourth, old cuts)
+  proved require are_closed(puzzle, fourth, cuts)
   proved require puzzle.first == first,
     puzzle.second == second,
     at + 1 < cuts.size,
     cuts[at].kind is :exchanged
-  claim if is_true { are_closed(puzzle, fourth, cuts) }
+  claim are_closed(puzzle, fourth, cuts)
 
   var start = cuts[at], end = cuts[at + 1]
   if at > 0 {
     while both_advance(start, end) and first[start.first] == second[start.second] {
       invariant start.kind is :exchanged
-      invariant if is_true {
-        is_piece(puzzle, fourth, cuts[at - 1], start) and is_piece(puzzle, fourth, start, end)
-      }
+      invariant is_piece(puzzle, fourth, cuts[at - 1], start)
+        and is_piece(puzzle, fourth, start, end)
 
       start = start.moved(1)
     }
@@ -164,9 +157,7 @@ fn narrow<T: Equal>(
   if at + 2 < cuts.size {
     while both_advance(start, end) and first[end.first - 1] == second[end.second - 1] {
       invariant end.kind == cuts[at + 1].kind
-      invariant if is_true {
-        is_piece(puzzle, fourth, start, end) and is_piece(puzzle, fourth, end, cuts[at + 2])
-      }
+      invariant is_piece(puzzle, fourth, start, end) and is_piece(puzzle, fourth, end, cuts[at + 2])
 
       end = end.moved(-1)
     }

@@ -52,8 +52,8 @@ fn standing<S>(votes: [Vote<S>]) -> (Int, Int, Int) {
 }
 
 // Returns a candidate for each output, best first.
-pub fn rank<S: Key + Copy + Owned>(take tally: Map<S, List<Vote<S>>>) -> List<Candidate<S>> {
-  spec have_votes = every _, votes in old tally { votes.size > 0 }
+internal fn rank<S: Key + Copy + Owned>(take tally: Map<S, List<Vote<S>>>) -> List<Candidate<S>> {
+  proved require every _, votes in tally { votes.size > 0 }
   claim result.size == (old tally).size
   claim every candidate in result {
     identical((old tally).get(candidate.output), some(candidate.votes))
@@ -65,7 +65,7 @@ pub fn rank<S: Key + Copy + Owned>(take tally: Map<S, List<Vote<S>>>) -> List<Ca
 
   claim result.all_distinct(candidate => candidate.output)
   claim every i in 1..result.size { result[i - 1].votes.size >= result[i].votes.size }
-  claim if have_votes { are_ranked(result) }
+  claim are_ranked(result)
 
   var candidates = List<Candidate<S>>()
   for output, votes in take tally { candidates.push(Candidate { output, rank: 1, votes }) }
@@ -73,7 +73,7 @@ pub fn rank<S: Key + Copy + Owned>(take tally: Map<S, List<Vote<S>>>) -> List<Ca
   prove candidates.all_distinct(candidate => candidate.output)
   candidates.sort_by(candidate => standing(candidate.votes))
   spec sorted = candidates
-  prove if have_votes { are_best_first(sorted) } by {
+  prove are_best_first(sorted) by {
     prove every j in 0..sorted.size {
       every i in 0..j { not beats(sorted[j].votes, sorted[i].votes) }
     } by {
@@ -87,13 +87,11 @@ pub fn rank<S: Key + Copy + Owned>(take tally: Map<S, List<Vote<S>>>) -> List<Ca
       identical(candidate, Candidate { ..sorted[i], rank: candidate.rank })
     }
 
-    invariant if have_votes {
-      every i in 0..min(at, sorted.size) {
-        candidates[i].rank == 1 + sorted.count(other => beats(other.votes, sorted[i].votes))
-      }
+    invariant every i in 0..min(at, sorted.size) {
+      candidates[i].rank == 1 + sorted.count(other => beats(other.votes, sorted[i].votes))
     }
 
-    proof if have_votes { counts_better(sorted, at) }
+    proof counts_better(sorted, at)
     is_tied = standing(candidates[at].votes) == standing(candidates[at - 1].votes)
     candidates[at].rank = if is_tied { candidates[at - 1].rank } else { at + 1 }
   }

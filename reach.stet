@@ -97,7 +97,18 @@ pub spec fn Point.finishes<T: Equal>(self, puzzle: Puzzle<T>, later: Int) -> Boo
 // a table of all points would take cubic.
 type Limits { columns: Size, cells: List<u32> }
 
-fn Limits.row(self, first: Size) -> [u32] { @cells[first * @columns..(first + 1) * @columns] }
+fn Limits.row(self, first: Size) -> [u32] {
+  proved require (first + 1) * @columns <= @cells.size
+
+  @cells[first * @columns..(first + 1) * @columns]
+}
+
+// The package's only panic that can happen. Memory usually runs out long before it would.
+internal fn too_long(longest: Size) -> never {
+  proved require longest > 16_000_000
+
+  panic("a sequence of {longest} symbols is too long for the tables")
+}
 
 // Works out the limits for one kind of piece, which may have `later` others after it. `next` has
 // those of the piece after it, if any.
@@ -118,6 +129,10 @@ fn Limits.new<T: Equal>(
   claim result.are_for(puzzle, later)
 
   columns = matched.size + 1
+  if copied.size >= u32.max_value() or first.size >= Size.max_items() / columns {
+    too_long(max(first.size, max(matched.size, copied.size)))
+  }
+
   var cells = List.filled((first.size + 1) * columns, u32(0))
 
   // The last piece copies all that's left.
@@ -225,15 +240,25 @@ pub spec fn Reach.allows(self, point: Point, nth: Int) -> Bool {
     and point.copied < limit
 }
 
+// Whether every layer has a cell for the point.
+pub spec fn Reach.covers(self, point: Point) -> Bool {
+  (@budget <= 0 or @layers.size > 0) and every layer in @layers {
+    limits = if point.kind is :carried { layer.carried } else { layer.exchanged }
+    point.matched < limits.columns and (point.first + 1) * limits.columns <= limits.cells.size
+  }
+}
+
 // Whether the tables allow just the points that can finish within the budget.
 pub spec fn Reach.is_exact<T: Equal>(self, puzzle: Puzzle<T>) -> Bool {
-  every point: Point {
-    every nth: Int {
-      if nth >= 1 and point.is_inside(puzzle) {
-        @allows(point, nth) == point.finishes(puzzle, @budget - nth)
+  @budget < Int.max_value()
+    and (every point: Point { not point.is_inside(puzzle) or @covers(point) })
+    and every point: Point {
+      every nth: Int {
+        if nth >= 1 and point.is_inside(puzzle) {
+          @allows(point, nth) == point.finishes(puzzle, @budget - nth)
+        }
       }
     }
-  }
 }
 
 // Returns tables for as many pieces as the best solution has and `extra_pieces` more, or none if
@@ -308,8 +333,9 @@ fn Reach.add_layer<T: Equal>(edit self, first: [T], second: [T], third: [T]) {
 }
 
 // Returns whether a solution within the budget goes on from a point in its nth piece.
-pub fn Reach.can_finish(self, point: Point, nth: Int) -> Bool {
+internal fn Reach.can_finish(self, point: Point, nth: Int) -> Bool {
   require nth >= 1
+  proved require @covers(point)
   claim result == @allows(point, nth)
 
   if nth > @budget { return false }

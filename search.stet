@@ -25,7 +25,7 @@ pub TooManySolutions is Shown {
 type Trail { cut: Cut, earlier: Frozen<Trail>? }
 
 // One way to get to a point.
-type Path { point: Point, pieces: Size, trail: Frozen<Trail> }
+type Path { point: Point, pieces: Int, trail: Frozen<Trail> }
 
 fn Path.start(kind: Kind) -> Path {
   point = Point.start(kind)
@@ -78,72 +78,110 @@ pub fn find_all<T: Key + Copy + Owned>(
   claim terminates
 
   reach = Reach.of(first, second, third, extra_pieces) else return []
-  proof walk.no_cutting_is_shorter(puzzle, reach.budget - extra_pieces)
   search = Search { first, second, third, reach }
 
   var found = List<List<Piece<List<T>>>>()
   var branches =
     [Branch<T> { paths: search.starts(), spelling: proof_only(Spelling { symbols: [] }) }].list()
+  proof unfold search.is_on_track(branches, found)
   while branches.pop() is some(branch) {
-    invariant every pieces in found {
-      puzzle.is_cut_by(pieces) and puzzle.is_near_best(pieces.size, extra_pieces)
-    }
-
-    invariant every open in branches { search.are_live(open.paths, open.spelled()) }
-
-    invariant every pieces in found { pieces.size <= second.size + third.size }
+    invariant search.is_on_track(branches, found)
     invariant if max_solutions is some(most) { found.size <= most }
-    invariant are_apart(branches, found)
-    invariant search.misses_nothing(branches, found)
     decreases search.work_left(branches)
 
-    spec (start, found_before) = (branch, found)
-    prove search.misses_nothing(branches + [start], found)
-
-    Branch { paths: seeds, spelling } = take branch
-    spec spelled = spelling.symbols
-    prove is_new(spelled, branches, found) and are_apart(branches, found)
-    paths = search.spread(seeds, spelling)
-    finished = paths.filter(path => search.is_end(path.point))
-    if finished.min_by(path => path.pieces) is some(path) {
-      prove search.is_live(path, spelled)
-      proof unfold path.has_spelled(puzzle, spelled)
-      found.push(cuts.to_pieces(path.cuts(), first, second, third, spelling))
-      if max_solutions is some(limit) and found.size > limit {
-        prove puzzle.has_solutions(Cuttings<T> { all: found }.all, extra_pieces)
-        fail TooManySolutions { limit }
-      }
-    }
-
-    prove every path in paths {
-      if search.is_end(path.point) {
-        any pieces in found {
-          joined(pieces, :fourth) == spelled and pieces.size <= path.pieces
-        }
-      }
-    }
-
-    spec spread = paths
-    groups = search.spell_next(paths, spelling)
-    spec (others, forks) = (branches, groups)
-    fork(edit branches, groups, spelling)
-    proof forks_are_apart(others, branches[others.size..], forks, spelled, found)
-    proof forks_are_less_work(search, branches[others.size..], forks, spelled)
-    prove identical(branches, others + branches[others.size..])
-    prove every goal: Goal<T> {
-      if search.is_wanted(goal) { is_met(goal, found) or is_ahead(puzzle, goal, branches) }
-    } by {
-      if search.is_wanted(goal) {
-        prove is_met(goal, found_before) or is_ahead(puzzle, goal, others + [start])
-        if any_leads_to(puzzle, start.paths, spelled, goal) {
-          passes_goal_on(search, start.paths, spelled, spread, forks, branches[others.size..], goal)
-        }
-      }
+    search.explore(branch, edit branches, edit found)
+    if max_solutions is some(limit) and found.size > limit {
+      proof found_are_solutions(search, branches, found, extra_pieces)
+      prove puzzle.has_solutions(Cuttings<T> { all: found }.all, extra_pieces)
+      fail TooManySolutions { limit }
     }
   }
 
+  proof found_are_solutions(search, branches, found, extra_pieces)
+  proof unfold search.is_on_track(branches, found)
   proof goals_cover_cuttings(search, found, extra_pieces)
   found
+}
+
+// What holds between one branch and the next: nothing is false, repeated or missed.
+spec fn Search.is_on_track<T: Equal + Copy + Owned>(
+  self,
+  branches: [Branch<T>],
+  found: [List<Piece<List<T>>>],
+) -> Bool {
+  opaque
+
+  (every pieces in found { @is_solved_by(pieces) })
+    and (every open in branches { @are_live(open.paths, open.spelled()) })
+    and are_apart(branches, found)
+    and @misses_nothing(branches, found)
+}
+
+// Records the solution that a branch has spelled, if it has, and opens the branches that follow it.
+fn Search.explore<T: Key + Copy + Owned>(
+  self,
+  take branch: Branch<T>,
+  edit branches: List<Branch<T>>,
+  edit found: List<List<Piece<List<T>>>>,
+) {
+  proved require @reach.is_exact(@puzzle()), @is_on_track(branches + [branch], found)
+  claim @is_on_track(branches, found) and found.size <= old found.size + 1
+  claim @work_left(branches) < @work_left(old branches + [branch])
+
+  proof takes_branch(self, branches, branch, found)
+  spec (start, others, found_before) = (branch, branches, found)
+  Branch { paths: seeds, spelling } = take branch
+  spec spelled = spelling.symbols
+  paths = @spread(seeds, spelling)
+  if @solution(paths, spelling) is some(pieces) { found.push(pieces) }
+
+  spec spread = paths
+  groups = @spell_next(paths, spelling)
+  spec forks = groups
+  fork(edit branches, groups, spelling)
+
+  proof {
+    added = branches[others.size..]
+    prove identical(branches, others + added)
+    forks_are_apart(others, added, forks, spelled, found)
+    forks_are_less_work(self, added, forks, spelled)
+    prove every goal: Goal<T> {
+      if @is_wanted(goal) { is_met(goal, found) or is_ahead(@puzzle(), goal, branches) }
+    } by {
+      if @is_wanted(goal) {
+        prove is_met(goal, found_before) or is_ahead(@puzzle(), goal, others + [start])
+        if any_leads_to(@puzzle(), start.paths, spelled, goal) {
+          passes_goal_on(self, start.paths, spelled, spread, forks, added, goal)
+        }
+      }
+    }
+
+    prove every pieces in found { @is_solved_by(pieces) }
+    prove every open in branches { @are_live(open.paths, open.spelled()) }
+    unfold @is_on_track(branches, found)
+  }
+}
+
+// Returns the pieces of the shortest path that has got to the end, if any has.
+fn Search.solution<T: Equal + Copy + Owned>(
+  self,
+  paths: [Path],
+  spelling: ProofOnly<Spelling<T>>,
+) -> List<Piece<List<T>>>? {
+  proved require @are_live(paths, spelling.symbols)
+  claim if result is some(pieces) {
+    @is_solved_by(pieces) and joined(pieces, :fourth) == spelling.symbols
+  }
+
+  claim every path in paths {
+    if @is_end(path.point) { result is some(pieces) and pieces.size <= path.pieces }
+  }
+
+  finished = paths.filter(path => @is_end(path.point))
+  shortest = try finished.min_by(path => path.pieces)
+  prove @is_live(shortest, spelling.symbols)
+  proof unfold shortest.has_spelled(@puzzle(), spelling.symbols)
+  cuts.to_pieces(shortest.cuts(), @first, @second, @third, spelling)
 }
 
 // Returns a path for each kind of piece that a solution can start with.
@@ -201,7 +239,11 @@ fn Search.copied(self, kind: Kind) -> [T] {
   if kind is :carried { @third } else { @second }
 }
 
-fn Search.can_finish(self, path: Path) -> Bool { @reach.can_finish(path.point, path.pieces) }
+fn Search.can_finish(self, path: Path) -> Bool {
+  proved require @reach.covers(path.point), path.pieces >= 1
+
+  @reach.can_finish(path.point, path.pieces)
+}
 
 fn Search.is_end(self, point: Point) -> Bool {
   cut = Cut.at(point)

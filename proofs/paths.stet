@@ -171,3 +171,47 @@ proof fn forks_are_apart<T: Key + Copy + Owned>(
     prove added[i].spelled()[spelled.size] != added[j].spelled()[spelled.size]
   }
 }
+
+spec fn Search.is_solved_by<T: Equal + Copy + Owned>(self, pieces: [Piece<List<T>>]) -> Bool {
+  @puzzle().is_cut_by(pieces)
+    and pieces.size <= @reach.budget
+    and pieces.size <= @second.size + @third.size
+}
+
+proof fn takes_branch<T: Equal + Copy + Owned>(
+  search: Search<T>,
+  others: [Branch<T>],
+  branch: Branch<T>,
+  found: [List<Piece<List<T>>>],
+) {
+  spec all = others + [branch]
+
+  require search.is_on_track(all, found)
+
+  claim every pieces in found { search.is_solved_by(pieces) }
+  claim every open in others { search.are_live(open.paths, open.spelled()) }
+  claim search.are_live(branch.paths, branch.spelled()) and search.misses_nothing(all, found)
+  claim is_new(branch.spelled(), others, found) and are_apart(others, found)
+
+  unfold search.is_on_track(all, found)
+  prove identical(all[others.size], branch)
+    and every at, open in others { identical(all[at], open) }
+}
+
+proof fn found_are_solutions<T: Equal + Copy + Owned>(
+  search: Search<T>,
+  branches: [Branch<T>],
+  found: [List<Piece<List<T>>>],
+  extra_pieces: Int,
+) {
+  spec fewest = search.reach.budget - extra_pieces
+
+  require search.is_on_track(branches, found),
+    extra_pieces >= 0,
+    not walk.finishes_in(search.puzzle(), fewest - 1)
+
+  claim search.puzzle().has_solutions(found, extra_pieces)
+
+  unfold search.is_on_track(branches, found)
+  walk.no_cutting_is_shorter(search.puzzle(), fewest)
+}

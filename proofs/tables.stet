@@ -169,8 +169,10 @@ spec fn Reach.has_enough_layers<T: Equal>(self, puzzle: Puzzle<T>) -> Bool {
 }
 
 proof fn true_layers_are_exact<T: Equal>(reach: Reach, puzzle: Puzzle<T>) {
-  require reach.has_enough_layers(puzzle)
+  require reach.has_enough_layers(puzzle), reach.budget < Int.max_value()
   claim reach.is_exact(puzzle)
+
+  prove every point: Point { not point.is_inside(puzzle) or reach.covers(point) }
 
   prove every point: Point {
     every nth: Int {
