@@ -80,22 +80,15 @@ pub fn solve<T: Key + Copy + Owned>(
   }
 
   found = search.find_all(first, second, third, extra_pieces, max_solutions)
-  spec cuttings = found
-  proof puzzle.has_no_more_than(cuttings, extra_pieces)
+  proof puzzle.has_no_more_than(found, extra_pieces)
 
   var solutions = List<Solution<List<T>>>()
   for at, pieces in take found {
     invariant solutions.size == at
-    invariant every i, solution in solutions {
-      identical(solution.pieces, cuttings[i]) and solution.fourth == joined(cuttings[i], :fourth)
-    }
-
-    invariant every solution in solutions { is_balanced(first, second, third, solution.fourth) }
 
     solutions.push(checked(pieces, first, second, third))
   }
 
-  prove solutions.all_distinct(solution => solution.fourth)
   solutions.sort_by(solution => solution.pieces.size)
   solutions
 }

@@ -89,9 +89,6 @@ internal fn to_pieces<T: Equal + Copy + Owned>(
   count = cuts.size
   cuts.push(Cut { kind: :carried, first: first.size, second: second.size, third: third.size })
   for at in 0..count {
-    invariant cuts.size == count + 1
-    invariant are_closed(puzzle, fourth, cuts)
-
     if cuts[at].kind is :exchanged {
       narrow(edit cuts, at, first, second, proof_only(puzzle), spelling)
     }
@@ -146,7 +143,6 @@ fn narrow<T: Equal>(
   var start = cuts[at], end = cuts[at + 1]
   if at > 0 {
     while both_advance(start, end) and first[start.first] == second[start.second] {
-      invariant start.kind is :exchanged
       invariant is_piece(puzzle, fourth, cuts[at - 1], start)
         and is_piece(puzzle, fourth, start, end)
 
@@ -156,9 +152,6 @@ fn narrow<T: Equal>(
 
   if at + 2 < cuts.size {
     while both_advance(start, end) and first[end.first - 1] == second[end.second - 1] {
-      invariant end.kind == cuts[at + 1].kind
-      invariant is_piece(puzzle, fourth, start, end) and is_piece(puzzle, fourth, end, cuts[at + 2])
-
       end = end.moved(-1)
     }
   }

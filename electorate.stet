@@ -89,11 +89,6 @@ pub fn choose<T: Equal + Copy + Owned>(
   // What's stored for this very input, such as an irregular form, mustn't be outvoted by guesses.
   var voters = List<Voter>()
   for at, example in examples {
-    invariant are_in_order(voters)
-    invariant every voter in voters {
-      voter.example < at and voter.distance == 0 and examples[voter.example].input == input
-    }
-
     invariant every seen in 0..at {
       examples[seen].input != input or any voter in voters { voter.example == seen }
     }
@@ -107,8 +102,6 @@ pub fn choose<T: Equal + Copy + Owned>(
   queue = by_distance(examples, input, similarity, proof_only(poll))
   for at, voter in queue {
     invariant identical(voters, queue[..at].filter(seen => poll.voter_fits(seen)))
-    invariant are_in_order(voters)
-    invariant every chosen in voters { poll.count_closer(chosen.distance) < wanted }
 
     proof closer_come_first(poll, queue, at, voters)
     if voters.size >= wanted and voter.distance > voters[wanted - 1].distance { break }

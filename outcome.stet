@@ -108,19 +108,11 @@ pub proof fn stored_is_repeated<T: Equal + Copy + Owned>(
     }
   } by {
     vote = candidate.votes[0]
-    prove is_fair(poll, vote, candidate.output)
-    puzzle = poll.puzzle(poll.examples[vote.example])
-    prove puzzle.is_cut_by(Cutting<T> { pieces: vote.pieces }.pieces)
     repeats_output(poll, poll.examples[vote.example], candidate.output)
   }
 
   claim every example in poll.examples {
     example.input != poll.input
       or any candidate in candidates { candidate.output == example.output }
-  } by {
-    if example.input == poll.input {
-      repeats_output(poll, example, example.output)
-      prove backs(poll, example, example.output)
-    }
   }
 }

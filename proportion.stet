@@ -151,9 +151,6 @@ pub proof fn Puzzle.has_no_more_than<T: Equal + Copy + Owned>(
   } by {
     if @has_solutions(many.all, extra_pieces) {
       fourths = found.map(pieces => joined(pieces, :fourth))
-      prove every pieces in many.all { fourths.has(joined(pieces, :fourth)) } by {
-        prove @is_cut_by(Cutting<T> { pieces }.pieces)
-      }
 
       pigeonhole(many.all, pieces => joined(pieces, :fourth), fourths)
     }

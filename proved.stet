@@ -53,6 +53,7 @@ pub fn use_each_kind_of_symbol() {
 fn use_symbol<T: Key + Copy + Owned>() {
   claim succeeds
 
+  // Nothing needs this step, but it has the law above proved for T too.
   proof order_changes_nothing<T>([], [], [], 1, :edits)
   _ = analogy.predict<T>([], [])
 }

@@ -23,13 +23,12 @@ pub fn is_solvable<T: Equal + Copy + Owned>(first: [T], second: [T], third: [T])
   var past_next = List.filled(too_many + 1, too_many)
 
   for i, symbol in first {
-    invariant needed.size == second.size + 1 and past_next.size == too_many + 1
-    invariant past_next[third.size] == too_many and past_next[too_many] == too_many
+    // This is what the loop is for, though the prover can find it by itself.
     invariant every j in 0..needed.size { needed[j] == third_needed(puzzle, i, j) }
+    invariant past_next[third.size] == too_many and past_next[too_many] == too_many
     invariant needed[second.size] < too_many
 
     for k in reverse 0..third.size {
-      invariant past_next.size == too_many + 1
       invariant every from in k..too_many + 1 { past_next[from] == past(third, symbol, from) }
 
       past_next[k] = if third[k] == symbol { k + 1 } else { past_next[k + 1] }
@@ -37,7 +36,6 @@ pub fn is_solvable<T: Equal + Copy + Owned>(first: [T], second: [T], third: [T])
 
     var by_second = too_many
     for j in 0..second.size + 1 {
-      invariant needed.size == second.size + 1
       invariant every done in 0..j { needed[done] == third_needed(puzzle, i + 1, done) }
       invariant every left in j..needed.size { needed[left] == third_needed(puzzle, i, left) }
       invariant j > second.size or by_second == needed_by_second(puzzle, i, j)
@@ -140,13 +138,11 @@ fn Limits.new<T: Equal>(
 
   spec blank = cells
   for i in reverse 0..first.size + 1 {
-    invariant cells.size == blank.size
     invariant every at in 0..i * columns { cells[at] == blank[at] }
     invariant every at in i * columns..cells.size { cells[at] == true_cell(puzzle, at, later) }
 
     row = i * columns
     spec before = cells
-    prove row + columns <= cells.size and (i == first.size) == (row + columns == cells.size)
 
     // Any other piece can end wherever the next can start. There, the two positions swap roles.
     if next is some(limits) {
@@ -159,7 +155,6 @@ fn Limits.new<T: Equal>(
 
       var limit = next_row.size
       for j in 0..columns {
-        invariant cells.size == before.size and 0 <= limit <= next_row.size
         invariant every at in 0..cells.size {
           cells[at]
             == if row <= at < row + j {
@@ -172,43 +167,23 @@ fn Limits.new<T: Equal>(
         invariant every k in limit..next_row.size { next_row[k] <= j }
 
         while limit > 0 and next_row[limit - 1] <= j {
-          invariant 0 <= limit <= next_row.size
           invariant every k in limit..next_row.size { next_row[k] <= j }
 
           limit -= 1
         }
 
         prove every k in 0..=copied.size { can_end(puzzle, i, j, k, later) == (j < next_row[k]) }
-        prove limit == 0 or can_end(puzzle, i, j, limit - 1, later)
-        prove limit == ending_limit(puzzle, i, j, later, copied.size + 1)
         cells[row + j] = u32(limit)
       }
     }
 
     prove every at in row..row + columns {
       cells[at] == ending_limit(puzzle, i, at - row, later, copied.size + 1)
-    } by {
-      prove if later == 0 and walk.is_at_end(puzzle, i, at - row, copied.size) {
-        can_end(puzzle, i, at - row, copied.size, later)
-      }
     }
-
-    spec ended = cells
 
     // A piece can also match one more symbol before it ends.
     if i < first.size {
       for j, symbol in matched {
-        invariant cells.size == ended.size
-        invariant every at in 0..cells.size {
-          cells[at]
-            == if row <= at < row + j {
-              limit_by_cases(puzzle, i, at - row, later)
-            } else {
-              ended[at]
-            }
-        }
-
-        proof cell_at(puzzle, i + 1, j + 1, later)
         if symbol == first[i] {
           cells[row + j] = max(cells[row + j], cells[row + columns + j + 1])
         }
@@ -287,7 +262,6 @@ pub fn Reach.of<T: Equal + Copy + Owned>(
   while not Kind.all.any(kind => reach.can_finish(Point.start(kind), 1)) {
     invariant reach.budget == reach.layers.size and reach.has_true_layers(puzzle)
     invariant reach.is_exact(puzzle)
-    invariant not finishes_in(puzzle, reach.budget - 1)
     decreases most - reach.budget
 
     reach.add_layer(first, second, third)
@@ -295,18 +269,16 @@ pub fn Reach.of<T: Equal + Copy + Owned>(
     proof true_layers_are_exact(reach, puzzle)
   }
 
-  spec fewest = reach.budget
-  prove finishes_in(puzzle, fewest)
   reach.budget += extra_pieces
   while reach.layers.size < reach.budget and not reach.is_settled() {
-    invariant reach.budget == fewest + extra_pieces and reach.has_true_layers(puzzle)
-
     reach.add_layer(first, second, third)
   }
 
   proof if reach.layers.size < reach.budget {
     last = reach.layers[reach.layers.size - 1]
     equal_limits_gain_nothing(last.carried, puzzle, reach.layers.size - 2)
+
+    // The argument is the same for the other kind of piece.
     equal_limits_gain_nothing(last.exchanged, swapped(puzzle), reach.layers.size - 2)
   }
 

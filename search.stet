@@ -128,8 +128,7 @@ fn Search.explore<T: Key + Copy + Owned>(
   claim @is_on_track(branches, found) and found.size <= old found.size + 1
   claim @work_left(branches) < @work_left(old branches + [branch])
 
-  proof takes_branch(self, branches, branch, found)
-  spec (start, others, found_before) = (branch, branches, found)
+  spec (start, others) = (branch, branches)
   Branch { paths: seeds, spelling } = take branch
   spec spelled = spelling.symbols
   paths = @spread(seeds, spelling)
@@ -142,23 +141,15 @@ fn Search.explore<T: Key + Copy + Owned>(
 
   proof {
     added = branches[others.size..]
-    prove identical(branches, others + added)
     forks_are_apart(others, added, forks, spelled, found)
     forks_are_less_work(self, added, forks, spelled)
     prove every goal: Goal<T> {
       if @is_wanted(goal) { is_met(goal, found) or is_ahead(@puzzle(), goal, branches) }
     } by {
-      if @is_wanted(goal) {
-        prove is_met(goal, found_before) or is_ahead(@puzzle(), goal, others + [start])
-        if any_leads_to(@puzzle(), start.paths, spelled, goal) {
-          passes_goal_on(self, start.paths, spelled, spread, forks, added, goal)
-        }
+      if @is_wanted(goal) and any_leads_to(@puzzle(), start.paths, spelled, goal) {
+        passes_goal_on(self, start.paths, spelled, spread, forks, added, goal)
       }
     }
-
-    prove every pieces in found { @is_solved_by(pieces) }
-    prove every open in branches { @are_live(open.paths, open.spelled()) }
-    unfold @is_on_track(branches, found)
   }
 }
 
@@ -180,7 +171,6 @@ fn Search.solution<T: Equal + Copy + Owned>(
   finished = paths.filter(path => @is_end(path.point))
   shortest = try finished.min_by(path => path.pieces)
   prove @is_live(shortest, spelling.symbols)
-  proof unfold shortest.has_spelled(@puzzle(), spelling.symbols)
   cuts.to_pieces(shortest.cuts(), @first, @second, @third, spelling)
 }
 
@@ -321,8 +311,6 @@ fn Search.spell_next<T: Key + Copy + Owned>(
     invariant every symbol, _ in groups {
       @symbols().has(symbol) and spelled.size < @symbols().size
     }
-
-    invariant every symbol, group in groups { @are_live(group, spelled + [symbol]) }
 
     point = path.point
     symbol = @copied(point.kind).get(point.copied) else continue

@@ -63,12 +63,7 @@ fn shared_beginning<T: Equal>(a: [T], b: [T]) -> Size {
   claim b.size - result == after_shared_beginning(a, b)
 
   var size = 0
-  while size < min(a.size, b.size) and a[size] == b[size] {
-    invariant 0 <= size <= min(a.size, b.size)
-    invariant after_shared_beginning(a[size..], b[size..]) == after_shared_beginning(a, b)
-
-    size += 1
-  }
+  while size < min(a.size, b.size) and a[size] == b[size] { size += 1 }
 
   size
 }
@@ -77,13 +72,7 @@ fn shared_ending<T: Equal>(a: [T], b: [T]) -> Size {
   claim b.size - result == before_shared_ending(a, b)
 
   var size = 0
-  while size < min(a.size, b.size) and a[a.size - 1 - size] == b[b.size - 1 - size] {
-    invariant 0 <= size <= min(a.size, b.size)
-    invariant before_shared_ending(a[..a.size - size], b[..b.size - size])
-      == before_shared_ending(a, b)
-
-    size += 1
-  }
+  while size < min(a.size, b.size) and a[a.size - 1 - size] == b[b.size - 1 - size] { size += 1 }
 
   size
 }

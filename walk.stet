@@ -150,10 +150,8 @@ proof fn crosses_piece<T: Equal>(
 
   if matched > 0 {
     crosses_piece(puzzle, fourth, i + 1, j + 1, k, matched - 1, copied, later)
-    prove can_match(puzzle, i, j)
   } else if copied > 0 {
     crosses_piece(puzzle, fourth, i, j, k + 1, 0, copied - 1, later)
-    prove can_copy(puzzle, fourth, k, j + k - i)
   }
 }
 
@@ -198,18 +196,12 @@ proof fn crosses_pieces<T: Equal + Copy + Owned>(
   j = joined(earlier, :second).size
   k = joined(earlier, :third).size
   sizes_balance(earlier)
-  prove are_start(earlier, puzzle, fourth)
-  prove swapped(swapped(puzzle)) == puzzle
   if pieces[pieces.size - 1] is :carried(x, y) {
-    prove puzzle.first[i..i + x.size] == x and puzzle.second[j..j + x.size] == x
-    prove puzzle.third[k..k + y.size] == y and fourth[j + k - i..j + k - i + y.size] == y
     crosses_piece(puzzle, fourth, i, j, k, x.size, y.size, later)
     more_pieces_spell(puzzle, fourth, i, j, k, later, later + 1)
   }
 
   if pieces[pieces.size - 1] is :exchanged(x, y) {
-    prove puzzle.first[i..i + x.size] == x and puzzle.third[k..k + x.size] == x
-    prove puzzle.second[j..j + y.size] == y and fourth[j + k - i..j + k - i + y.size] == y
     crosses_piece(swapped(puzzle), fourth, i, k, j, x.size, y.size, later)
     more_pieces_spell(swapped(puzzle), fourth, i, k, j, later, later + 1)
   }
@@ -236,7 +228,6 @@ pub proof fn no_cutting_is_shorter<T: Equal + Copy + Owned>(puzzle: Puzzle<T>, f
     if puzzle.is_cut_by(cutting.pieces) and count < fewest {
       cutting_is_walk(puzzle, cutting.pieces)
       more_pieces_finish(puzzle, 0, 0, 0, count - 1, fewest - 2)
-      more_pieces_finish(swapped(puzzle), 0, 0, 0, count - 1, fewest - 2)
     }
   }
 }

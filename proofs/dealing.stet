@@ -89,25 +89,12 @@ spec fn needed_by_second<T: Equal>(puzzle: Puzzle<T>, i: Int, j: Int) -> Int {
   needed_by_second(puzzle, i, j - 1)
 }
 
-proof fn needs_less_with_more<T: Equal>(puzzle: Puzzle<T>, i: Int, j: Int) {
-  require 0 <= i < puzzle.first.size, 0 < j <= puzzle.second.size
-  claim third_needed(puzzle, i, j) <= third_needed(puzzle, i, j - 1)
-
-  k = third_needed(puzzle, i, j - 1)
-  if k <= puzzle.third.size {
-    prove can_deal(puzzle, i, j - 1, k) and can_deal(puzzle, i, j, k)
-  }
-}
-
 proof fn second_needs_no_less<T: Equal>(puzzle: Puzzle<T>, i: Int, j: Int) {
   require 0 <= i < puzzle.first.size, 0 <= j <= puzzle.second.size
   decreases j
   claim third_needed(puzzle, i, j) <= needed_by_second(puzzle, i, j)
 
-  if j > 0 {
-    second_needs_no_less(puzzle, i, j - 1)
-    needs_less_with_more(puzzle, i, j)
-  }
+  if j > 0 { second_needs_no_less(puzzle, i, j - 1) }
 }
 
 // The next symbol goes to one hand or the other.
@@ -120,17 +107,10 @@ proof fn deals_next<T: Equal>(puzzle: Puzzle<T>, i: Int, j: Int, k: Int) {
 
   if j > 0 {
     deals_next(puzzle, i, j - 1, k)
-    needs_less_with_more(puzzle, i, j)
     second_needs_no_less(puzzle, i, j - 1)
-    prove past(puzzle.third, puzzle.first[i], third_needed(puzzle, i, j))
-      <= past(puzzle.third, puzzle.first[i], third_needed(puzzle, i, j - 1))
-    prove can_deal(puzzle, i, j - 1, k) == (third_needed(puzzle, i, j - 1) <= k)
   }
 
-  if k > 0 {
-    deals_next(puzzle, i, j, k - 1)
-    prove can_deal(puzzle, i, j, k - 1) == (third_needed(puzzle, i, j) < k)
-  }
+  if k > 0 { deals_next(puzzle, i, j, k - 1) }
 }
 
 proof fn next_needed<T: Equal>(puzzle: Puzzle<T>, i: Int, j: Int) {
@@ -140,9 +120,7 @@ proof fn next_needed<T: Equal>(puzzle: Puzzle<T>, i: Int, j: Int) {
   spec least = min(needed_by_second(puzzle, i, j), by_third)
   claim third_needed(puzzle, i + 1, j) == least
 
-  needed = third_needed(puzzle, i + 1, j)
   if least <= puzzle.third.size { deals_next(puzzle, i, j, least) }
-  if needed <= puzzle.third.size { deals_next(puzzle, i, j, needed) }
 }
 
 // Pieces of a symbol each, for what can be dealt.
@@ -213,12 +191,10 @@ proof fn pieces_deal<T: Equal + Copy + Owned>(pieces: [Piece<List<T>>], puzzle: 
     size = joined(pieces, :first).size - i
     deals_stretch(puzzle, i, j, k, size)
     if pieces[pieces.size - 1] is :carried(_, y) {
-      prove puzzle.first[i..i + size] == puzzle.second[j..j + size]
       more_room_helps(puzzle, i + size, j + size, k, j + size, k + y.size)
     }
 
     if pieces[pieces.size - 1] is :exchanged(_, y) {
-      prove puzzle.first[i..i + size] == puzzle.third[k..k + size]
       more_room_helps(puzzle, i + size, j, k + size, j + y.size, k + size)
     }
   }

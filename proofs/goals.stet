@@ -116,7 +116,6 @@ proof fn is_allowed<T: Equal>(search: Search<T>, point: Point, nth: Int, goal: G
     goal.pieces - nth,
     search.reach.budget - nth,
   )
-  prove point.is_inside(search.puzzle())
 }
 
 proof fn fewer_pieces_lead<T: Equal>(puzzle: Puzzle<T>, path: Path, nth: Int, goal: Goal<T>) {
@@ -171,12 +170,10 @@ proof fn follows_walk<T: Equal>(
         goal.pieces - path.pieces,
       )
       is_allowed(search, next, path.pieces, goal)
-      prove search.is_silent_step(path, next, path.pieces)
       follows_walk(search, paths, next, nth, goal)
     } else if later > 0
         and walk.spells(walk.swapped(facing), goal.fourth, first, copied, matched, later - 1) {
       next = point.switched()
-      prove next.kind.facing(puzzle) == walk.swapped(facing)
       walk.more_pieces_spell(
         walk.swapped(facing),
         goal.fourth,
@@ -187,7 +184,6 @@ proof fn follows_walk<T: Equal>(
         goal.pieces - path.pieces - 1,
       )
       is_allowed(search, next, path.pieces + 1, goal)
-      prove search.is_silent_step(path, next, path.pieces + 1)
       follows_walk(search, paths, next, nth + 1, goal)
     } else {
       walk.more_pieces_spell(
@@ -199,7 +195,6 @@ proof fn follows_walk<T: Equal>(
         later,
         goal.pieces - path.pieces,
       )
-      prove ends_goal(puzzle, path, goal) or copies_for_goal(puzzle, path, goal)
     }
   }
 }
@@ -255,7 +250,6 @@ proof fn passes_goal_on<T: Key + Copy + Owned>(
     is_allowed(search, next, path.pieces, goal)
     symbol = goal.fourth[spelled.size]
     prove search.copied(next.kind).get(path.point.copied) == symbol
-    prove groups.has(symbol)
     if groups.entry_list().find_where(entry => entry.key == symbol) is some(at) {
       group = added[at].paths
       prove reaches(group, next, path.pieces)
@@ -263,8 +257,6 @@ proof fn passes_goal_on<T: Key + Copy + Owned>(
           is some(other) {
         fewer_pieces_lead(puzzle, other, path.pieces, goal)
       }
-
-      prove any_leads_to(puzzle, group, added[at].spelled(), goal)
     }
   }
 }

@@ -30,24 +30,11 @@ proof fn same_backers<T: Equal + Copy + Owned>(
 ) {
   require is_reordering(poll, other)
   claim backs(poll, example, output) == backs(other, example, output)
-
-  prove poll.is_stored() == other.is_stored()
-
-  distance = poll.distance(example)
-  permutation_filter(
-    poll.examples,
-    other.examples,
-    stored => poll.fits(stored) and poll.distance(stored) < distance,
-  )
-  prove poll.count_closer(distance) == other.count_closer(distance)
 }
 
 proof fn fair_is_backed<T: Equal + Copy + Owned>(poll: Poll<T>, vote: Vote<List<T>>, output: [T]) {
   require is_fair(poll, vote, output)
   claim vote.example < poll.examples.size and backs(poll, poll.examples[vote.example], output)
-
-  prove poll.puzzle(poll.examples[vote.example])
-    .is_cut_by(Cutting<T> { pieces: vote.pieces }.pieces)
 }
 
 proof fn counts_backers<T: Equal + Copy + Owned>(ours: Outcome<T>, one: Candidate<List<T>>) {
@@ -67,7 +54,6 @@ proof fn counts_backers<T: Equal + Copy + Owned>(ours: Outcome<T>, one: Candidat
   prove every at in owed { cast.has(at) } by { prove has_vote_of(one.votes, at) }
   pigeonhole(one.votes, vote => Int(vote.example), owed)
   pigeonhole(owed, at => at, cast)
-  prove owed.size == poll.examples.count(example => backs(poll, example, one.output))
 }
 
 // Whether each of the votes has a twin, in as many pieces and from as far away.
@@ -97,25 +83,14 @@ proof fn vote_has_twin<T: Equal + Copy + Owned>(
     candidate.output == output and have_twins([vote], candidate.votes)
   }
 
-  fair_is_backed(poll, vote, output)
   example = poll.examples[vote.example]
-  same_backers(poll, other, example, output)
   at = other.examples.find(example) else other.examples.size
   prove at < other.examples.size and other.examples[at] == example
-  prove backs(other, other.examples[at], output)
 
   found = theirs.candidates.first_where(one => one.output == output and has_vote_of(one.votes, at))
-  prove found is not none
   if found is some(candidate) {
     its_vote = candidate.votes.first_where(twin => twin.example == at)
-    prove its_vote is not none
-    if its_vote is some(twin) {
-      prove is_fair(other, twin, output)
-      prove poll.puzzle(example).is_cut_by(Cutting<T> { pieces: vote.pieces }.pieces)
-      prove poll.puzzle(example).is_cut_by(Cutting<T> { pieces: twin.pieces }.pieces)
-      prove twin.pieces.size == vote.pieces.size and twin.distance == vote.distance
-      prove have_twins([vote], candidate.votes)
-    }
+    if its_vote is some(twin) { prove is_fair(other, twin, output) }
   }
 }
 
@@ -130,14 +105,11 @@ proof fn candidate_has_twin<T: Equal + Copy + Owned>(
     twin.output != one.output or have_twins(one.votes, twin.votes)
   }
 
-  prove outcome.are_fair(ours.poll, one.votes, one.output)
   prove every vote in one.votes {
     any twin in theirs.candidates { twin.output == one.output and have_twins([vote], twin.votes) }
   } by {
     vote_has_twin(ours.poll, theirs, vote, one.output)
   }
-
-  vote_has_twin(ours.poll, theirs, one.votes[0], one.output)
 }
 
 proof fn twins_are_alike<T: Equal + Copy + Owned>(
@@ -191,7 +163,6 @@ proof fn twin_ranks_no_higher<T: Equal + Copy + Owned>(
   prove every rival in better { outputs.has(rival.output) } by {
     candidate_has_twin(ours, theirs, rival)
     if theirs.candidates.first_where(other => other.output == rival.output) is some(rival_twin) {
-      twins_are_alike(ours, theirs, rival, rival_twin)
       alike_beat_alike(rival.votes, one.votes, rival_twin.votes, twin.votes)
     }
   }

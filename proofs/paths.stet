@@ -43,8 +43,6 @@ proof fn starts_truly<T: Equal>(puzzle: Puzzle<T>, path: Path) {
   require path.point == Point.start(path.point.kind), path.pieces == 1
   require path.trail.cut == Cut.at(path.point), path.trail.earlier is none
   claim path.has_spelled(puzzle, [])
-
-  unfold path.has_spelled(puzzle, [])
 }
 
 proof fn switches_truly<T: Equal>(puzzle: Puzzle<T>, spelled: [T], path: Path, next: Path) {
@@ -52,10 +50,6 @@ proof fn switches_truly<T: Equal>(puzzle: Puzzle<T>, spelled: [T], path: Path, n
   require next.point == path.point.switched(), next.pieces == path.pieces + 1
   require next.trail.cut == Cut.at(next.point), identical(next.trail.earlier, some(path.trail))
   claim next.has_spelled(puzzle, spelled)
-
-  unfold path.has_spelled(puzzle, spelled)
-  unfold next.has_spelled(puzzle, spelled)
-  prove listed(next.trail) == listed(path.trail) + [Cut.at(next.point)]
 }
 
 proof fn matches_truly<T: Equal>(puzzle: Puzzle<T>, spelled: [T], path: Path, next: Point) {
@@ -67,11 +61,6 @@ proof fn matches_truly<T: Equal>(puzzle: Puzzle<T>, spelled: [T], path: Path, ne
   require next.first == point.first + 1, next.matched == point.matched + 1
 
   claim Path { ..path, point: next }.has_spelled(puzzle, spelled)
-
-  unfold path.has_spelled(puzzle, spelled)
-  unfold Path { ..path, point: next }.has_spelled(puzzle, spelled)
-  prove is_piece(puzzle, spelled, path.trail.cut, Cut.at(point))
-  prove is_piece(puzzle, spelled, path.trail.cut, Cut.at(next))
 }
 
 proof fn copies_truly<T: Equal>(
@@ -89,32 +78,10 @@ proof fn copies_truly<T: Equal>(
   require next.matched == point.matched, next.copied == point.copied + 1
 
   claim Path { ..path, point: next }.has_spelled(puzzle, spelled + [symbol])
-
-  unfold path.has_spelled(puzzle, spelled)
-  unfold Path { ..path, point: next }.has_spelled(puzzle, spelled + [symbol])
-  made = listed(path.trail)
-  prove every at in 1..made.size {
-    is_piece(puzzle, spelled + [symbol], made[at - 1], made[at])
-  } by {
-    prove is_piece(puzzle, spelled, made[at - 1], made[at])
-  }
-
-  prove is_piece(puzzle, spelled, path.trail.cut, Cut.at(point))
-  prove is_piece(puzzle, spelled + [symbol], path.trail.cut, Cut.at(next))
 }
 
 spec fn diverge<T: Equal>(a: [T], b: [T]) -> Bool {
   not a.is_prefix_of(b) and not b.is_prefix_of(a)
-}
-
-// Whether a start leads to nothing that's been found, or that one of the branches leads to.
-spec fn is_new<T: Equal + Copy + Owned>(
-  spelled: [T],
-  branches: [Branch<T>],
-  found: [List<Piece<List<T>>>],
-) -> Bool {
-  (every open in branches { diverge(open.spelled(), spelled) })
-    and every pieces in found { not spelled.is_prefix_of(joined(pieces, :fourth)) }
 }
 
 // Whether no fourth sequence has been found twice, or can be.
@@ -158,44 +125,12 @@ proof fn forks_are_apart<T: Key + Copy + Owned>(
   }
 
   claim are_apart(branches + added, found)
-
-  prove every new in added {
-    new.spelled().size == spelled.size + 1 and spelled.is_prefix_of(new.spelled())
-  }
-
-  prove every new in added { is_new(new.spelled(), branches, found) }
-  prove every j in 0..added.size {
-    every i in 0..j { diverge(added[i].spelled(), added[j].spelled()) }
-  } by {
-    prove groups.entry_list()[i].key != groups.entry_list()[j].key
-    prove added[i].spelled()[spelled.size] != added[j].spelled()[spelled.size]
-  }
 }
 
 spec fn Search.is_solved_by<T: Equal + Copy + Owned>(self, pieces: [Piece<List<T>>]) -> Bool {
   @puzzle().is_cut_by(pieces)
     and pieces.size <= @reach.budget
     and pieces.size <= @second.size + @third.size
-}
-
-proof fn takes_branch<T: Equal + Copy + Owned>(
-  search: Search<T>,
-  others: [Branch<T>],
-  branch: Branch<T>,
-  found: [List<Piece<List<T>>>],
-) {
-  spec all = others + [branch]
-
-  require search.is_on_track(all, found)
-
-  claim every pieces in found { search.is_solved_by(pieces) }
-  claim every open in others { search.are_live(open.paths, open.spelled()) }
-  claim search.are_live(branch.paths, branch.spelled()) and search.misses_nothing(all, found)
-  claim is_new(branch.spelled(), others, found) and are_apart(others, found)
-
-  unfold search.is_on_track(all, found)
-  prove identical(all[others.size], branch)
-    and every at, open in others { identical(all[at], open) }
 }
 
 proof fn found_are_solutions<T: Equal + Copy + Owned>(
@@ -212,6 +147,5 @@ proof fn found_are_solutions<T: Equal + Copy + Owned>(
 
   claim search.puzzle().has_solutions(found, extra_pieces)
 
-  unfold search.is_on_track(branches, found)
   walk.no_cutting_is_shorter(search.puzzle(), fewest)
 }

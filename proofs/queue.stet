@@ -50,7 +50,6 @@ proof fn closer_come_first<T: Equal + Copy + Owned>(
     prove poll.count_closer(distance) == voters.count(voter => voter.distance < distance)
     if voters.size >= poll.wanted {
       prove voters[poll.wanted - 1..].count(voter => voter.distance < distance) == 0
-      prove voters[..poll.wanted - 1].count(voter => voter.distance < distance) < poll.wanted
     }
   }
 }

@@ -25,17 +25,6 @@ proof fn counts_better<S>(sorted: [Candidate<S>], at: Int) {
 
   standing_orders(own, previous)
   if standing(own) == standing(previous) {
-    prove every other in sorted { beats(other.votes, own) == beats(other.votes, previous) } by {
-      standing_orders(other.votes, own)
-      standing_orders(other.votes, previous)
-    }
-  } else {
-    prove every i, other in sorted { beats(other.votes, own) == (i < at) } by {
-      standing_orders(other.votes, own)
-      standing_orders(previous, other.votes)
-    }
-
-    prove sorted[..at].count(other => beats(other.votes, own)) == at
-    prove sorted[at..].count(other => beats(other.votes, own)) == 0
+    prove every other in sorted { beats(other.votes, own) == beats(other.votes, previous) }
   }
 }

@@ -41,9 +41,6 @@ proof fn cell_at<T: Equal>(puzzle: Puzzle<T>, i: Int, j: Int, later: Int) {
 
   spec columns = puzzle.second.size + 1
   claim true_cell(puzzle, i * columns + j, later) == true_limit(puzzle, i, j, later)
-
-  prove (i * columns + j) / columns == i and (i * columns + j) % columns == j
-  unfold true_cell(puzzle, i * columns + j, later)
 }
 
 // The limit for a piece that matches nothing more, and so copies up to where it ends.
@@ -81,10 +78,6 @@ proof fn finishes_by_cases<T: Equal>(puzzle: Puzzle<T>, i: Int, j: Int, k: Int, 
   claim finishes(puzzle, i, j, k, later) == (k < limit_by_cases(puzzle, i, j, later))
 
   if k < puzzle.third.size { finishes_by_cases(puzzle, i, j, k + 1, later) }
-  prove finishes(puzzle, i + 1, j + 1, k, later) == (k < true_limit(puzzle, i + 1, j + 1, later))
-  prove if can_end(puzzle, i, j, k, later) {
-    k < ending_limit(puzzle, i, j, later, puzzle.third.size + 1)
-  }
 }
 
 // A cell follows from where the piece can end, and from the cell below and to the right.
@@ -111,8 +104,6 @@ proof fn reads_limit<T: Equal>(limits: Limits, puzzle: Puzzle<T>, i: Int, j: Int
   require limits.are_for(puzzle, later), walk.is_inside(puzzle, i, j, 0)
   claim 0 <= i * limits.columns + j < limits.cells.size
   claim limits.cells[i * limits.columns + j] == true_limit(puzzle, i, j, later)
-
-  cell_at(puzzle, i, j, later)
 }
 
 // Whether one more piece lets no more points finish, in either kind of piece.
@@ -138,7 +129,6 @@ proof fn equal_limits_gain_nothing<T: Equal>(limits: Limits, puzzle: Puzzle<T>, 
     }
   } by {
     reads_limit(limits, puzzle, i, j, later)
-    reads_limit(limits, puzzle, i, j, later + 1)
   }
 }
 
@@ -151,10 +141,8 @@ proof fn stays_settled<T: Equal>(puzzle: Puzzle<T>, i: Int, j: Int, k: Int, late
   if later < more and walk.is_inside(puzzle, i, j, k) {
     if walk.can_match(puzzle, i, j) { stays_settled(puzzle, i + 1, j + 1, k, later, more) }
     if k < puzzle.third.size { stays_settled(puzzle, i, j, k + 1, later, more) }
-    prove swapped(swapped(puzzle)) == puzzle
     stays_settled(swapped(puzzle), i, k, j, later, more - 1)
     prove true_limit(puzzle, i, j, later + 1) == true_limit(puzzle, i, j, later)
-    prove finishes(puzzle, i, j, k, later + 1) == finishes(puzzle, i, j, k, later)
   }
 }
 
@@ -171,8 +159,6 @@ spec fn Reach.has_enough_layers<T: Equal>(self, puzzle: Puzzle<T>) -> Bool {
 proof fn true_layers_are_exact<T: Equal>(reach: Reach, puzzle: Puzzle<T>) {
   require reach.has_enough_layers(puzzle), reach.budget < Int.max_value()
   claim reach.is_exact(puzzle)
-
-  prove every point: Point { not point.is_inside(puzzle) or reach.covers(point) }
 
   prove every point: Point {
     every nth: Int {
@@ -195,9 +181,7 @@ proof fn exact_at<T: Equal>(reach: Reach, puzzle: Puzzle<T>, point: Point, nth: 
   later = min(reach.budget - nth, reach.layers.size - 1)
   reads_limit(limits, facing, point.first, point.matched, later)
   if later < reach.budget - nth {
-    prove swapped(swapped(puzzle)) == puzzle
     stays_settled(facing, point.first, point.matched, point.copied, later - 1, reach.budget - nth)
-    walk.more_pieces_finish(facing, point.first, point.matched, point.copied, later - 1, later)
     walk.more_pieces_finish(
       facing,
       point.first,

@@ -63,19 +63,6 @@ proof fn fair_votes_are_added<T: Key + Copy + Owned>(
 
   claim every output, votes in after {
     are_fair(poll, votes, output) and are_from(votes, chosen[..turn + 1])
-  } by {
-    voter = chosen[turn]
-    earlier = votes_for(before, output)
-    prove are_from(earlier, chosen[..turn])
-    prove every vote in earlier {
-      vote.example != voter.example and vote.distance <= voter.distance
-    }
-
-    if solutions.first_where(solution => solution.fourth == output) is some(solution) {
-      prove identical(votes, earlier + [vote_for(voter, solution)])
-    } else {
-      prove before.has(output) and identical(votes, earlier)
-    }
   }
 }
 
@@ -91,8 +78,6 @@ proof fn owed_votes_are_added<T: Key + Copy + Owned>(
   require every solution in solutions { solution.fourth == joined(solution.pieces, :fourth) }
   claim every output: List<T> {
     not is_best(puzzle, output) or is_counted(after, output, voter.example)
-  } by {
-    prove not is_best(puzzle, output) or any solution in solutions { solution.fourth == output }
   }
 
   claim every output: List<T> {

@@ -44,7 +44,6 @@ proof fn forks_are_less_work<T: Key + Copy + Owned>(
   if added.size > 0 {
     each_work = work(symbols.size, symbols.size - spelled.size - 1)
     prove spelled.size < symbols.size and groups.has(groups.entry_list()[0].key)
-    prove every new in added { search.branch_work(new.spelled()) == each_work }
     prove search.work_left(added) == added.size * each_work
     prove added.size * each_work <= symbols.size * each_work
   }
