@@ -63,16 +63,37 @@ The package suits short sequences, such as words, codes and names. Its memory gr
 On one machine, sequences of 1,000 symbols took 70 ms, those 58,905 ties 170 ms, and a prediction from 100,000 ten-letter examples 25 ms, or 700 ms when all of them tied and voted (test/large.stet).
 
 ## What's proved
-These are about calls of `solve` and `predict` that return. The proofs are checked with Char as the symbol.
-- Every solution's pieces rebuild all four sequences, so no answer is invented. This is checked on every call, and what's proved is that no solution gets past the check. A bug in the search would panic.
-- For every symbol, its count in a solution's first and fourth sequences equals its count in the second and third. That's proved of any pieces that rebuild them.
-- No solution comes before one with fewer pieces.
-- Every candidate has a vote, and every vote's pieces rebuild a stored example, the input and the candidate, with the same balance of counts.
-- No candidate comes before one with more votes.
-- Neither call fails unless you set `max_solutions`.
+These hold for every input, of any length, and for stores of any size. The claims are at the top of each function in analogy.stet, apart from the one on order, which is in proved.stet.
+
+Of `solve`:
+- Every solution's pieces rebuild all four sequences, so no answer is invented. For every symbol, its count in the first and fourth sequences equals its count in the second and third.
+- There's an answer whenever a proportion fits.
+- The solutions are exactly those that need the fewest pieces, or up to `extra_pieces` more. Each comes once, in as few pieces as it can, and none comes before one with fewer.
+- It fails exactly when there are more solutions than `max_solutions`, and the failure names that limit.
+
+Of `predict`:
+- The examples that vote are exactly those that "Predicting" describes, and each vote's distance is the true one.
+- Each of them gives one vote to each of its best solutions, and there are no other votes. A vote's pieces rebuild its example, the input and the candidate, with the same balance of counts. A candidate's votes come closest first.
+- There's a candidate whenever an example fits. Each comes once, and has a vote.
+- A candidate's rank is one more than the number of better ones, by votes, then pieces, then distance, and none comes before a better one.
+- An input that's stored gets all the outputs that are stored for it, and no others.
+- The order of the examples changes no candidate, count of votes or rank. This is stated for calls with no `max_solutions`.
+- It fails exactly when an example that votes has more best solutions than `max_solutions`, and the failure names that limit.
+
+Of `solve_text` and `predict_text`:
+- They give just what `solve` and `predict` give for the texts' code points, in every field, and fail just when those do.
+
+Of all four:
+- Every call ends. None panics, unless a sequence has over 16 million symbols and is too long for the tables.
+
+### Where the proofs stop
+- They're checked with five kinds of symbol: Char, u8, Int, Text and a record of a Text and an Int. The same code runs for any other kind, but nothing here proves it. For those, it's still checked on every call that the pieces rebuild the sequences.
+- They say nothing of time or memory. A call can run out of either, as "Size" explains.
+- They rest on definitions that are written apart from the code, and that a reviewer should read: a proportion in proportion.stet, the distances in similarity.stet, who votes in electorate.stet and outcome.stet, and what's better in ranking.stet. walk.stet and proofs/ only hold the reasoning.
 
 ## What's only tested
-- That an answer is found whenever a proportion fits, that no tie is missed or repeated, and that no solution has more pieces than it needs. The tests compare `solve` with a slow model, on every triple of up to three symbols from two, and on generated longer ones.
-- The distances, which examples vote, how their votes are counted and the ranks, against a model too, and that the order of the examples changes no count or rank.
-- Converting texts to symbols and back, in `solve_text` and `predict_text`.
-- That the calls end without a panic.
+- The options' defaults.
+- Which of a solution's shortest cuttings is returned, such as that walk to walked reads as adding "ed".
+- The wording of `TooManySolutions`, and `piece.part` on texts.
+
+The tests also check the definitions, by comparing the package with slow models that share no code with it. They cover every triple of up to three symbols from two, generated words of up to 24 symbols, and stores of up to 100 examples. test/large.stet runs the sizes under "Size".
