@@ -68,3 +68,17 @@ test "a prediction's limit is for each voter, and an example that doesn't vote c
   one_votes = stored([("abc", "a-b-c"), ("012", "012")])
   expect voters(analogy.predict_text(one_votes, "0123", voters: 1, max_solutions: 1)) == [1]
 }
+
+// Each of these puts two dashes in a date, as in 19000101 to 1900-01-01.
+fn dates(count: Size) -> List<Example<Text>> {
+  List.filled_by(count, at => Example<Text> {
+    input: "{1900 + at}0101",
+    output: "{1900 + at}-01-01",
+  })
+}
+
+test "a short input can't make a prediction with limits fill the memory" {
+  // This is equally far from every date, so they all vote, each for 496 ways to add the dashes.
+  input = "quarterly_report_final_version"
+  expect analogy.predict_text(dates(100), input, max_solutions: 1000) fails _
+}
