@@ -22,6 +22,15 @@ pub type Similarity = similarities.Similarity
 pub type Vote<S> = ranking.Vote<S>
 pub type Candidate<S> = ranking.Candidate<S>
 
+// A prediction has more votes than the caller allowed. Counting just some could change the ranks.
+pub data TooManyVotes { limit: Size }
+
+pub TooManyVotes is Shown {
+  fn text(self) -> Text {
+    "a prediction has more votes than max_votes, which is {@limit}"
+  }
+}
+
 pub const default_voters = 3
 
 // The votes so far for each output.
@@ -100,24 +109,35 @@ pub fn solve<T: Key + Copy + Owned>(
 // last of them. Each gives one vote to each best solution of "its input is to its output as the new
 // input is to what?", and `max_solutions` limits how many of those it may have. If some examples
 // have this very input, only they vote.
+//
+// Any number of examples can tie, so set `max_votes` for input that you don't control. The call
+// then fails if the candidates would have more votes than that in all.
 pub fn predict<T: Key + Copy + Owned>(
   examples: [Example<List<T>>],
   input: [T],
   voters: VoterCount = default_voters,
   similarity: Similarity = :edits,
   max_solutions: Size? = none,
-) -> List<Candidate<List<T>>> fails TooManySolutions {
+  max_votes: Size? = none,
+) -> List<Candidate<List<T>>> fails TooManySolutions | TooManyVotes {
   spec poll = Poll<T> { examples, input, wanted: voters, similarity }
   claim terminates
   claim never panics except [too_long]
 
-  // It fails exactly when an example that votes has more solutions than the caller's limit.
-  claim fails
-    == (max_solutions is some(most) and any example in examples {
-      poll.may_vote(example) and poll.puzzle(example).has_more_solutions_than(most, 0)
-    })
+  // However many examples tie, the answer is no larger than the caller allowed.
+  claim if succeeds and max_votes is some(most) {
+    result.sum(candidate => candidate.votes.size) <= most
+  }
 
-  claim if fails and max_solutions is some(most) { fails TooManySolutions { limit: most } }
+  // It fails exactly when one of the caller's limits is passed, and names one that is.
+  spec has_too_many_solutions = max_solutions is some(most) and any example in examples {
+    poll.may_vote(example) and poll.puzzle(example).has_more_solutions_than(most, 0)
+  }
+
+  spec has_too_many_votes = max_votes is some(most) and outcome.owes_more_votes_than(poll, most)
+  claim fails == (has_too_many_solutions or has_too_many_votes)
+  claim if fails TooManySolutions { limit } { has_too_many_solutions and max_solutions == limit }
+  claim if fails TooManyVotes { limit } { has_too_many_votes and max_votes == limit }
 
   // No answer is invented, and there is one whenever an example fits.
   claim if succeeds {
@@ -257,8 +277,10 @@ pub fn predict_text(
   voters: VoterCount = default_voters,
   similarity: Similarity = :edits,
   max_solutions: Size? = none,
-) -> List<Candidate<Text>> fails TooManySolutions {
-  spec of_chars = predict(as_chars(examples), input.char_list(), voters, similarity, max_solutions)
+  max_votes: Size? = none,
+) -> List<Candidate<Text>> fails TooManySolutions | TooManyVotes {
+  spec of_chars =
+    predict(as_chars(examples), input.char_list(), voters, similarity, max_solutions, max_votes)
   claim terminates
   claim never panics except [too_long]
   claim if of_chars fails problem { fails problem }
@@ -270,7 +292,8 @@ pub fn predict_text(
     }
   }
 
-  candidates = predict(as_chars(examples), input.char_list(), voters, similarity, max_solutions)
+  candidates =
+    predict(as_chars(examples), input.char_list(), voters, similarity, max_solutions, max_votes)
   candidates.map(candidate => Candidate<Text> {
     output: Text.from_chars(candidate.output),
     rank: candidate.rank,

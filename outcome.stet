@@ -71,6 +71,22 @@ pub spec fn has_true_votes<T: Equal + Copy + Owned>(
     }
 }
 
+// A vote, by the position of its example and the output that it's for.
+pub spec data Ballot<T> { example: Int, output: List<T> }
+
+pub spec data Ballots<T> { all: List<Ballot<T>> }
+
+// Whether these are different votes, and each of them is owed.
+pub spec fn are_owed<T: Equal + Copy + Owned>(poll: Poll<T>, ballots: [Ballot<T>]) -> Bool {
+  ballots.all_distinct(ballot => ballot) and every ballot in ballots {
+    poll.examples.get(ballot.example) is some(example) and backs(poll, example, ballot.output)
+  }
+}
+
+pub spec fn owes_more_votes_than<T: Equal + Copy + Owned>(poll: Poll<T>, limit: Int) -> Bool {
+  any many: Ballots<T> { many.all.size > limit and are_owed(poll, many.all) }
+}
+
 // "x is to y as x is to what?" has y as its only best solution.
 proof fn repeats_output<T: Equal + Copy + Owned>(
   poll: Poll<T>,

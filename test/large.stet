@@ -8,7 +8,7 @@ fn letters(edit rng: random.Rng, size: Size) -> Text {
   text
 }
 
-fn timed(name: Str, is_right: fn() -> Bool fails analogy.TooManySolutions) {
+fn timed(name: Str, is_right: fn() -> Bool fails analogy.TooManySolutions | analogy.TooManyVotes) {
   start = Clock.monotonic()
   if not is_right() { panic("a large input got a wrong answer") }
   Console.print("{name}: {Clock.monotonic() - start}")

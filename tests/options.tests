@@ -1,6 +1,6 @@
 // Pins each option's default, and each limit at its edge, for lists and for texts alike.
 
-import analogy { Candidate, Example, Similarity, TooManySolutions }
+import analogy { Candidate, Example, Similarity, TooManySolutions, TooManyVotes }
 
 fn stored(pairs: [(Str, Str)]) -> List<Example<Text>> {
   pairs.map(((input, output)) => Example<Text> { input, output })
@@ -41,7 +41,7 @@ test "closest means fewest edits unless the caller says otherwise" {
 type Call = solve | solve_text | predict | predict_text
 
 // Returns the number of answers to a puzzle whose two dashes can go among four digits in 15 ways.
-fn dashed(call: Call, limit: Size) -> Size fails TooManySolutions {
+fn dashed(call: Call, limit: Size) -> Size {
   (first, second, third) = ("abc", "a-b-c", "0123")
   examples = stored([(first, second)])
   match call {
@@ -80,5 +80,10 @@ fn dates(count: Size) -> List<Example<Text>> {
 test "a short input can't make a prediction with limits fill the memory" {
   // This is equally far from every date, so they all vote, each for 496 ways to add the dashes.
   input = "quarterly_report_final_version"
-  expect analogy.predict_text(dates(100), input, max_solutions: 1000) fails _
+  expect analogy.predict_text(
+    dates(100),
+    input,
+    max_solutions: 1000,
+    max_votes: 10_000,
+  ) fails TooManyVotes { limit: 10_000 }
 }

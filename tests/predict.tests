@@ -1,6 +1,6 @@
 // Compares predictions with a plain reading of the rules in README.md.
 
-import analogy { Candidate, Example, Similarity, Term, VoterCount }
+import analogy { Candidate, Example, Similarity, Term, TooManySolutions, TooManyVotes, VoterCount }
 import random
 import ./model { Letter }
 
@@ -119,6 +119,46 @@ test "so are they when the examples are far from the input" (seed: u32, similari
   examples = random_store(edit rng, 12, 3)
   input = model.random_word(edit rng, 30)
   expect_as_model(examples, input, 1 + rng.below(6), similarity)
+}
+
+test "limits refuse just the predictions that pass them, and change no other" (
+  seed: u32,
+  similarity: Similarity,
+) {
+  var rng = random.new(seed)
+  size = rng.below(21)
+  examples = random_store(edit rng, size, 4)
+  input = model.random_word(edit rng, 8)
+  voters: VoterCount = 1 + rng.below(10)
+
+  ballots = model_ballots(examples, input, voters, similarity)
+  most_of_one =
+    ballots.map(ballot => ballots.count(other => other.example == ballot.example)).max() else 0
+  unlimited = analogy.predict(examples, input, voters, similarity)
+
+  for max_solutions in limits_around(most_of_one) {
+    for max_votes in limits_around(ballots.size) {
+      has_too_many_solutions = max_solutions is some(most) and most_of_one > most
+      has_too_many_votes = max_votes is some(most) and ballots.size > most
+      candidates = analogy.predict(
+        examples, input, voters, similarity, max_solutions, max_votes,
+      ) catch e {
+        expect match e {
+          TooManySolutions { limit } => has_too_many_solutions and max_solutions == limit
+          TooManyVotes { limit } => has_too_many_votes and max_votes == limit
+        }
+
+        continue
+      }
+
+      expect not has_too_many_solutions and not has_too_many_votes
+      expect candidates == unlimited
+    }
+  }
+}
+
+fn limits_around(needed: Size) -> List<Size?> {
+  [none, 0, needed / 2, Size.of(needed - 1), needed, needed + 1]
 }
 
 fn results(candidates: [Candidate<List<Letter>>]) -> Map<List<Letter>, (Int, Int)> {
