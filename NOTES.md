@@ -13,9 +13,11 @@
 5. I get no answer when no proportion fits, and I do get one when a proportion does.
 6. Every vote comes from one of my examples, by an analogy that I can see, and no closer example that fits is left out. An input that I stored gets only the outputs that I stored for it.
 7. The order in which I stored my examples never changes a candidate's votes or its rank.
+8. I never get more solutions or votes than I allowed, however many examples tie.
 
 ## Other rules
 - An example that's stored twice votes twice.
+- A prediction that passes both `max_solutions` and `max_votes` may fail with either.
 - Three empty sequences have one solution, which is empty and has no pieces. Otherwise no piece is empty in all four sequences, and the two kinds alternate.
 - Symbols that both sides of an exchange start or end with go in the carried piece beside it, if there is one. So walk to walked reads as adding "ed".
 - A vote's distance under `:ending` or `:beginning` is the number of the new input's symbols that lie outside the shared part.

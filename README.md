@@ -17,7 +17,7 @@ fn main() {
     Example { input: "jump", output: "jumped" },
   ]
 
-  for candidate in analogy.predict_text(verbs, "carry", similarity: :ending, max_solutions: 1000) {
+  for candidate in analogy.predict_text(verbs, "carry", similarity: :ending, max_votes: 100_000) {
     like = candidate.votes.map(vote => verbs[vote.example].input).join(" and ")
     Console.print("{candidate.rank}. {candidate.output}, like {like}")
     // 1. carried, like marry and hurry
@@ -56,9 +56,10 @@ It returns every `Candidate { output, rank, votes }`, best first, or an empty li
 | `voters` | 3 | How many examples vote, not counting ties. |
 | `similarity` | `:edits` | What closest means. `:edits` is the edit distance. `:ending` is the longest shared ending, which suits suffixes, and `:beginning` the longest shared start. |
 | `max_solutions` | no limit | As above, for each example that votes. |
+| `max_votes` | no limit | Fails with `TooManyVotes` if the candidates would have more votes than this in all. Every example can tie and vote, so this is what limits the answer's size. |
 
 ## Size
-The package suits short sequences, such as words, codes and names. Its memory grows with the square of their length times the number of pieces. So does its time, usually, though repetitive sequences can take longer. Each solution adds to both, and ties can be very many: four dashes go among 32 unrelated symbols in 58,905 ways. So for input that you don't control, set `max_solutions` and limit the length.
+The package suits short sequences, such as words, codes and names. Its memory grows with the square of their length times the number of pieces. So does its time, usually, though repetitive sequences can take longer. Each solution adds to both, and ties can be very many: four dashes go among 32 unrelated symbols in 58,905 ways. So for input that you don't control, limit the length, and set `max_solutions` to solve or `max_votes` to predict.
 
 On one machine, sequences of 1,000 symbols took 70 ms, those 58,905 ties 170 ms, and a prediction from 100,000 ten-letter examples 25 ms, or 700 ms when all of them tied and voted (test/large.stet).
 
@@ -77,8 +78,8 @@ Of `predict`:
 - There's a candidate whenever an example fits. Each comes once, and has a vote.
 - A candidate's rank is one more than the number of better ones, by votes, then pieces, then distance, and none comes before a better one.
 - An input that's stored gets all the outputs that are stored for it, and no others.
-- The order of the examples changes no candidate, count of votes or rank. This is stated for calls with no `max_solutions`.
-- It fails exactly when an example that votes has more best solutions than `max_solutions`, and the failure names that limit.
+- The order of the examples changes no candidate, count of votes or rank. This is stated for calls with no limits.
+- It fails exactly when an example that votes has more best solutions than `max_solutions`, or there would be more votes in all than `max_votes`. The failure names a limit that was passed.
 
 Of `solve_text` and `predict_text`:
 - They give just what `solve` and `predict` give for the texts' code points, in every field, and fail just when those do.
@@ -94,6 +95,7 @@ Of all four:
 ## What's only tested
 - The options' defaults.
 - Which of a solution's shortest cuttings is returned, such as that walk to walked reads as adding "ed".
-- The wording of `TooManySolutions`, and `piece.part` on texts.
+- That a limit stops the search early, before it holds all the ties.
+- The wording of the failures, and `piece.part` on texts.
 
 The tests also check the definitions, by comparing the package with slow models that share no code with it. They cover every triple of up to three symbols from two, generated words of up to 24 symbols, and stores of up to 100 examples. test/large.stet runs the sizes under "Size".

@@ -2,13 +2,15 @@
 
 pub module
 
-part proofs/tally
+part proofs/ballots, proofs/tally
 
-import ./proportion { Puzzle, counts_balance, is_balanced, joined, rebuild, rebuilds }
+import ./proportion {
+  Cutting, Cuttings, Puzzle, counts_balance, is_balanced, joined, rebuild, rebuilds,
+}
 import ./reach { too_long }
 import ./search
 import ./electorate { Poll, Voter }
-import ./outcome { are_fair, has_vote_of, is_best }
+import ./outcome { Ballot, Ballots, are_fair, are_owed, has_vote_of, is_best }
 import ./ranking
 import ./similarity as similarities
 
@@ -35,6 +37,9 @@ pub const default_voters = 3
 
 // The votes so far for each output.
 type Tally<T> = Map<List<T>, List<Vote<List<T>>>>
+
+// The caller's `max_votes`, and how many of those haven't been cast.
+type Quota { limit: Size, left: Size }
 
 // Completes "first is to second as third is to what?". Returns every solution that has the fewest
 // pieces, each once, or an empty list if no proportion fits.
@@ -169,7 +174,8 @@ pub fn predict<T: Key + Copy + Owned>(
   }
 
   chosen = electorate.choose(examples, input, voters, similarity)
-  var tally = Tally<T>()
+  var tally = Tally<T>(), quota = max_votes.map(limit => Quota { limit, left: limit })
+  spec var ballots = Ballots<T> { all: [] }
   for turn, voter in chosen {
     invariant every output, votes in tally {
       are_fair(poll, votes, output) and are_from(votes, chosen[..turn])
@@ -189,19 +195,46 @@ pub fn predict<T: Key + Copy + Owned>(
       }
     }
 
+    invariant ballots.all.size == count_votes(tally)
+    invariant are_ballots_of(poll, ballots.all, chosen[..turn])
+    invariant quota?.limit == max_votes
+    invariant if quota is some(votes) { votes.left == votes.limit - ballots.all.size }
+
     example = examples[voter.example]
-    solutions = solve(example.input, example.output, input, max_solutions: max_solutions)
+    proof too_many_are_owed(poll, chosen, turn, ballots)
+    solutions = solve_within(example, input, max_solutions, quota)
     proof voter_fits(poll, example)
     spec (before, best) = (tally, solutions)
+    proof ballots_are_added(poll, chosen, turn, ballots, best)
+    spec ballots = Ballots<T> { all: ballots.all + ballots_for(voter, best) }
+    if edit quota is some(votes) { votes.left -= solutions.size }
     cast_votes(edit tally, voter, solutions)
     prove tally.has(best[0].fourth)
     proof fair_votes_are_added(poll, chosen, turn, best, before, tally)
     proof owed_votes_are_added(poll.puzzle(example), voter, best, before, tally)
   }
 
+  proof no_more_are_owed(poll, chosen, ballots)
   candidates = ranking.rank(tally)
   proof if poll.is_stored() { outcome.stored_is_repeated(poll, candidates) }
   candidates
+}
+
+// Returns a voter's best solutions. The search stops at whichever limit is nearer, since one voter
+// alone can have too many to hold.
+fn solve_within<T: Key + Copy + Owned>(
+  example: Example<List<T>>,
+  input: [T],
+  max_solutions: Size?,
+  quota: Quota?,
+) -> List<Solution<List<T>>> {
+  if quota is some(votes) and votes.left <= (max_solutions else votes.left) {
+    return solve(example.input, example.output, input, max_solutions: votes.left) catch _ {
+      fail TooManyVotes { limit: votes.limit }
+    }
+  }
+
+  solve(example.input, example.output, input, max_solutions: max_solutions)
 }
 
 // Gives each solution one more vote.
@@ -212,9 +245,11 @@ fn cast_votes<T: Key + Copy + Owned>(
 ) {
   proved require solutions.all_distinct(solution => solution.fourth)
   claim has_added(old tally, tally, voter, solutions)
+  claim count_votes(tally) == count_votes(old tally) + solutions.size
 
   for at, solution in take solutions {
     invariant has_added(old tally, tally, voter, (old solutions)[..at])
+    invariant count_votes(tally) == count_votes(old tally) + at
 
     Solution { fourth, pieces } = take solution
     vote = Vote { example: voter.example, distance: voter.distance, pieces }

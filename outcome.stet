@@ -76,11 +76,13 @@ pub spec data Ballot<T> { example: Int, output: List<T> }
 
 pub spec data Ballots<T> { all: List<Ballot<T>> }
 
+pub spec fn is_owed<T: Equal + Copy + Owned>(poll: Poll<T>, ballot: Ballot<T>) -> Bool {
+  poll.examples.get(ballot.example) is some(example) and backs(poll, example, ballot.output)
+}
+
 // Whether these are different votes, and each of them is owed.
 pub spec fn are_owed<T: Equal + Copy + Owned>(poll: Poll<T>, ballots: [Ballot<T>]) -> Bool {
-  ballots.all_distinct(ballot => ballot) and every ballot in ballots {
-    poll.examples.get(ballot.example) is some(example) and backs(poll, example, ballot.output)
-  }
+  ballots.all_distinct(ballot => ballot) and every ballot in ballots { is_owed(poll, ballot) }
 }
 
 pub spec fn owes_more_votes_than<T: Equal + Copy + Owned>(poll: Poll<T>, limit: Int) -> Bool {

@@ -43,4 +43,22 @@ fn main() {
   timed("100,000 votes", () => {
     analogy.predict_text(examples, "0123456789").map(candidate => candidate.votes.size) == [100_000]
   })
+
+  // So are these, and each has 496 solutions for this input.
+  dashed = examples.map(example => Example<Text> {
+    input: example.input,
+    output: "{example.input[..3]}-{example.input[3..6]}-{example.input[6..]}",
+  })
+
+  timed("refusing 50 million votes", () => {
+    _ = analogy.predict_text(
+      dashed,
+      "0123456789".repeat(3),
+      max_votes: 100_000,
+    ) catch analogy.TooManyVotes(_) {
+      return true
+    }
+
+    false
+  })
 }

@@ -87,3 +87,12 @@ test "a short input can't make a prediction with limits fill the memory" {
     max_votes: 10_000,
   ) fails TooManyVotes { limit: 10_000 }
 }
+
+test "a limit on votes also stops one example that has billions of ties" {
+  examples = stored([("abcdefghijklm", "a-b-c-d-e-f-g-h-i-j-k-l-m")])
+  expect analogy.predict_text(examples, "0123456789".repeat(6), max_votes: 100) fails TooManyVotes {
+    limit: 100,
+  }
+
+  expect "{TooManyVotes { limit: 100 }}".contains("max_votes")
+}
