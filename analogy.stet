@@ -58,6 +58,7 @@ pub fn solve<T: Key + Copy + Owned>(
   spec puzzle = Puzzle<T> { first, second, third }
   claim terminates
   claim never panics except [too_long]
+  claim before too_long(_) { is_huge(first) or is_huge(second) or is_huge(third) }
 
   // It fails exactly when there are more solutions than the caller's limit.
   claim fails
@@ -128,6 +129,9 @@ pub fn predict<T: Key + Copy + Owned>(
   spec poll = Poll<T> { examples, input, wanted: voters, similarity }
   claim terminates
   claim never panics except [too_long]
+  claim before too_long(_) {
+    is_huge(input) or any example in examples { is_huge(example.input) or is_huge(example.output) }
+  }
 
   // However many examples tie, the answer is no larger than the caller allowed.
   claim if succeeds and max_votes is some(most) {
@@ -257,6 +261,8 @@ fn cast_votes<T: Key + Copy + Owned>(
   }
 }
 
+spec fn is_huge<T: Exact>(sequence: [T]) -> Bool { sequence.size > 16_000_000 }
+
 // Whether an output has a vote, and each vote is a true analogy from one of the examples.
 spec fn is_supported<T: Equal + Copy + Owned>(
   output: [T],
@@ -289,6 +295,10 @@ pub fn solve_text(
     solve(first.char_list(), second.char_list(), third.char_list(), extra_pieces, max_solutions)
   claim terminates
   claim never panics except [too_long]
+  claim before too_long(_) {
+    is_huge(utf8_chars(first)) or is_huge(utf8_chars(second)) or is_huge(utf8_chars(third))
+  }
+
   claim if of_chars fails problem { fails problem }
   claim if of_chars returns expected {
     succeeds and result.size == expected.size and every i, solution in result {
@@ -318,6 +328,12 @@ pub fn predict_text(
     predict(as_chars(examples), input.char_list(), voters, similarity, max_solutions, max_votes)
   claim terminates
   claim never panics except [too_long]
+  claim before too_long(_) {
+    is_huge(utf8_chars(input)) or any example in examples {
+      is_huge(utf8_chars(example.input)) or is_huge(utf8_chars(example.output))
+    }
+  }
+
   claim if of_chars fails problem { fails problem }
   claim if of_chars returns expected {
     succeeds and result.size == expected.size and every i, candidate in result {
