@@ -78,7 +78,7 @@ Of `predict`:
 - There's a candidate whenever an example fits. Each comes once, and has a vote.
 - A candidate's rank is one more than the number of better ones, by votes, then pieces, then distance, and none comes before a better one.
 - An input that's stored gets all the outputs that are stored for it, and no others.
-- The order of the examples changes no candidate, count of votes or rank. This is stated for calls with no limits.
+- The order of the examples changes no candidate, count of votes or rank.
 - It fails exactly when an example that votes has more best solutions than `max_solutions`, or there would be more votes in all than `max_votes`. The failure names a limit that was passed.
 
 Of `solve_text` and `predict_text`:
@@ -96,6 +96,7 @@ Of all four:
 - The options' defaults.
 - Which of a solution's shortest cuttings is returned, such as that walk to walked reads as adding "ed".
 - That a limit stops the search early, before it holds all the ties.
+- That the order of the examples doesn't change whether a prediction passes a limit.
 - The wording of the failures, and `piece.part` on texts.
 
 The tests also check the definitions, by comparing the package with slow models that share no code with it. They cover every triple of up to three symbols from two, generated words of up to 24 symbols, and stores of up to 100 examples. test/large.stet runs the sizes under "Size".

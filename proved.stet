@@ -16,10 +16,16 @@ pub proof fn order_changes_nothing<T: Key + Copy + Owned>(
   input: [T],
   voters: VoterCount,
   similarity: Similarity,
+  max_solutions: Size?,
+  max_votes: Size?,
 ) {
   require is_permutation(examples, shuffled)
-  claim if analogy.predict(examples, input, voters, similarity) returns ours
-      and analogy.predict(shuffled, input, voters, similarity) returns theirs {
+  claim if analogy.predict(
+    examples, input, voters, similarity, max_solutions, max_votes,
+  ) returns ours
+      and analogy.predict(
+        shuffled, input, voters, similarity, max_solutions, max_votes,
+      ) returns theirs {
     every one in ours {
       any other in theirs {
         other.output == one.output and other.votes.size == one.votes.size and other.rank == one.rank
@@ -28,8 +34,10 @@ pub proof fn order_changes_nothing<T: Key + Copy + Owned>(
   }
 
   poll = Poll<T> { examples, input, wanted: voters, similarity }
-  if analogy.predict(examples, input, voters, similarity) returns ours
-      and analogy.predict(shuffled, input, voters, similarity) returns theirs {
+  if analogy.predict(examples, input, voters, similarity, max_solutions, max_votes) returns ours
+      and analogy.predict(
+        shuffled, input, voters, similarity, max_solutions, max_votes,
+      ) returns theirs {
     reordered = Poll { ..poll, examples: shuffled }
     outcomes_agree(
       Outcome<T> { poll, candidates: ours },
@@ -54,6 +62,6 @@ fn use_symbol<T: Key + Copy + Owned>() {
   claim succeeds
 
   // Nothing needs this step, but it has the law above proved for T too.
-  proof order_changes_nothing<T>([], [], [], 1, :edits)
+  proof order_changes_nothing<T>([], [], [], 1, :edits, none, none)
   _ = analogy.predict<T>([], [])
 }

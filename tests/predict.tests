@@ -179,6 +179,21 @@ test "the order of the examples changes no rank or count" (
     == results(analogy.predict(examples, input, voters, similarity))
 }
 
+test "nor does it change whether a limit is passed" (
+  store: Store,
+  input: Word,
+  voters: Voters,
+  similarity: Similarity,
+  seed: u8,
+) {
+  examples = widened(store)
+  var shuffled = copy examples, rng = random.new(seed)
+  rng.shuffle(edit shuffled)
+  (max_solutions, max_votes) = (Size(rng.below(5)), Size(rng.below(10)))
+  expect (analogy.predict(shuffled, input, voters, similarity, max_solutions, max_votes) fails _)
+    == (analogy.predict(examples, input, voters, similarity, max_solutions, max_votes) fails _)
+}
+
 test "a stored input gets its stored outputs and no others" (
   store: Store,
   voters: Voters,
