@@ -4,6 +4,8 @@
 - **What does "most similar" mean?** The spec doesn't say. The default is edit distance, which assumes nothing about the data. A caller can compare endings or beginnings instead.
 - **Does a close example that fits no proportion use up a vote?** Here it doesn't. The next closest votes in its place, however far away that is.
 - **What if there are too many ties to hold?** Their number can grow exponentially, and the spec wants all of them. So there's no limit unless the caller sets one, and a call that passes it fails and never returns a part.
+- **Do long runs of one symbol have to be fast?** The spec gives no sizes. Here an input of a file name's length can be made to take minutes, whatever limits are passed ("Size" in README.md), so a caller has to limit the time itself. The alternatives are a new search that treats a run as a whole, with new proofs, or an option that fails after so many steps.
+- **Is a letter with a combining accent one symbol or two?** In `solve_text` and `predict_text` it's two, so an answer can move the accent to another letter, and the two ways to write "é" don't match. A caller can normalize its texts, or pass lists of whole letters to `solve` and `predict`. The alternative is to do that for every caller, with Unicode's tables.
 
 ## Rules that must always hold
 1. For every symbol, its count in the first and fourth sequences equals its count in the second and third.

@@ -59,9 +59,22 @@ It returns every `Candidate { output, rank, votes }`, best first, or an empty li
 | `max_votes` | no limit | Fails with `TooManyVotes` if the candidates would have more votes than this in all. Every example can tie and vote, so this is what limits the answer's size. |
 
 ## Size
-The package suits short sequences, such as words, codes and names. Its memory grows with the square of their length times the number of pieces. So does its time, usually, though repetitive sequences can take longer. Each solution adds to both, and ties can be very many: four dashes go among 32 unrelated symbols in 58,905 ways. So for input that you don't control, limit the length, and set `max_solutions` to solve or `max_votes` to predict.
+The package suits short sequences, such as words, codes and names. Its memory grows with the square of their length times the number of pieces, and usually so does its time. Each solution adds to both, and ties can be very many: four dashes go among 32 unrelated symbols in 58,905 ways. Where the sequences share a long run, such as padding, the time for each solution can grow with the cube of the length.
 
-On one machine, sequences of 1,000 symbols took 70 ms, those 58,905 ties 170 ms, and a prediction from 100,000 ten-letter examples 25 ms, or 700 ms when all of them tied and voted (test/large.stet).
+| On one machine | Took |
+|-|-|
+| Random sequences of 1,000 symbols, in three pieces | 70 ms |
+| Those 58,905 ties | 170 ms |
+| A prediction from 100,000 ten-letter examples | 25 ms, or 700 ms when all of them tied and voted |
+| One solution, in a run of 250 zeros | 0.3 s, or 45 s with 1,000 zeros |
+| Such a run with ties as well, and `max_solutions: 1000` | 5 s with 80 zeros, and 2 minutes with 240 |
+
+For input that you don't control, limit the length, and set `max_solutions` to solve or `max_votes` to predict. **Those options limit the answer's size, and not the time.** So unless the sequences are as short as words, also give the call limits of its own. It fails with a `tasks.StopReport` if it passes one.
+
+```stet
+limits = tasks.Limits { cpu: :total(1s), memory: 256 << 20 }
+solutions = tasks.isolated(limits: limits, () => analogy.solve_text(a, b, c, max_solutions: 1000))
+```
 
 ## What's proved
 These hold for every input, of any length, and for stores of any size. The claims are at the top of each function in analogy.stet, apart from the one on order, which is in proved.stet.
@@ -99,4 +112,4 @@ Of all four:
 - That the order of the examples doesn't change whether a prediction passes a limit.
 - The wording of the failures, and `piece.part` on texts.
 
-The tests also check the definitions, by comparing the package with slow models that share no code with it. They cover every triple of up to three symbols from two, generated words of up to 24 symbols, and stores of up to 100 examples. test/large.stet runs the sizes under "Size".
+The tests also check the definitions, by comparing the package with slow models that share no code with it. They cover every triple of up to three symbols from two, generated words of up to 24 symbols, and stores of up to 100 examples. test/large.stet runs the sizes under "Size" that take about a second or less, and stops the slowest as shown there.

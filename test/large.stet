@@ -1,12 +1,15 @@
 // Runs the package at the sizes that README.md speaks of, and prints how long each took.
 import analogy { Example }
 import random
+import tasks
 
 fn letters(edit rng: random.Rng, size: Size) -> Text {
   var text = ""
   for _ in 0..size { text.push_char(Char(u8(Int('a') + rng.below(26)))) }
   text
 }
+
+fn zeros(count: Size) -> Text { "0".repeat(count) }
 
 fn timed(name: Str, is_right: fn() -> Bool fails analogy.TooManySolutions | analogy.TooManyVotes) {
   start = Clock.monotonic()
@@ -26,6 +29,26 @@ fn main() {
   timed("58,905 tied solutions", () => {
     solutions = analogy.solve_text("abcde", "a-b-c-d-e", x[..32].upper_ascii())
     solutions.size == 58_905 and Set.of(solutions.map(solution => solution.fourth)).size == 58_905
+  })
+
+  // A run of one symbol can be cut almost anywhere, and the search follows every such cutting.
+  timed("a run of 250 zeros", () => {
+    solutions = analogy.solve_text("a{zeros(250)}c", "a{zeros(190)}c", zeros(190))
+    solutions.map(solution => solution.fourth) == [zeros(130)]
+  })
+
+  // With ties as well, this would take minutes to get to its `max_solutions`.
+  timed("a search that's stopped after a second", () => {
+    (first, second, third) = ("xya{zeros(240)}c", "x-y-a{zeros(180)}c", "ABCDEFGHIJKL{zeros(180)}")
+    limits = tasks.Limits { cpu: :total(1s), memory: 256 << 20 }
+    _ = tasks.isolated(
+      limits: limits,
+      () => analogy.solve_text(first, second, third, max_solutions: 1000),
+    ) catch tasks.StopReport(_) {
+      return true
+    }
+
+    false
   })
 
   var examples = List<Example<Text>>()
