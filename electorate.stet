@@ -127,12 +127,6 @@ fn by_distance<T: Equal + Copy + Owned>(
     distance: similarity.distance(examples[at].input, input),
   })
 
-  prove every at, voter in queue { voter.example == at and poll.is_at_true_distance(voter) }
-  prove every distance: Int {
-    poll.count_closer(distance)
-      == queue.count(voter => poll.voter_fits(voter) and voter.distance < distance)
-  }
-
   prove queue.all_distinct(voter => voter.example)
   queue.sort_by_int(voter => voter.distance)
   queue

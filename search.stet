@@ -141,6 +141,8 @@ fn Search.explore<T: Key + Copy + Owned>(
 
   proof {
     added = branches[others.size..]
+
+    // Each fork spells a different symbol next, which is why no solution is found twice.
     forks_are_apart(others, added, forks, spelled, found)
     forks_are_less_work(self, added, forks, spelled)
     prove every goal: Goal<T> {

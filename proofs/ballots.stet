@@ -83,10 +83,6 @@ proof fn too_many_are_owed<T: Key + Copy + Owned>(
         output: joined(pieces, :fourth),
       })
 
-      prove every pieces in many.all { is_best(puzzle, joined(pieces, :fourth)) } by {
-        prove puzzle.is_cut_by(Cutting<T> { pieces }.pieces)
-      }
-
       prove are_owed(poll, Ballots<T> { all: ballots.all + more }.all)
     }
   }
@@ -101,10 +97,6 @@ proof fn no_more_are_owed<T: Key + Copy + Owned>(
   claim every many: Ballots<T> {
     if are_owed(poll, many.all) { many.all.size <= ballots.all.size }
   } by {
-    prove every ballot in many.all { ballots.all.has(ballot) } by {
-      prove any voter in chosen { voter.example == ballot.example }
-    }
-
     pigeonhole(many.all, ballot => ballot, ballots.all)
   }
 }

@@ -85,7 +85,6 @@ proof fn vote_has_twin<T: Equal + Copy + Owned>(
 
   example = poll.examples[vote.example]
   at = other.examples.find(example) else other.examples.size
-  prove at < other.examples.size and other.examples[at] == example
 
   found = theirs.candidates.first_where(one => one.output == output and has_vote_of(one.votes, at))
   if found is some(candidate) {

@@ -45,6 +45,5 @@ proof fn forks_are_less_work<T: Key + Copy + Owned>(
     each_work = work(symbols.size, symbols.size - spelled.size - 1)
     prove spelled.size < symbols.size and groups.has(groups.entry_list()[0].key)
     prove search.work_left(added) == added.size * each_work
-    prove added.size * each_work <= symbols.size * each_work
   }
 }
