@@ -4,9 +4,7 @@ pub module
 
 part proofs/ballots, proofs/tally
 
-import ./proportion {
-  Cutting, Cuttings, Puzzle, counts_balance, is_balanced, joined, rebuild, rebuilds,
-}
+import ./proportion { Cuttings, Puzzle, counts_balance, is_balanced, joined, rebuild, rebuilds }
 import ./reach { too_long }
 import ./search
 import ./electorate { Poll, Voter }
