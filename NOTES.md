@@ -1,11 +1,7 @@
 # Notes
 
 ## Open questions about the spec
-- **What does "most similar" mean?** The spec doesn't say. The default is edit distance, which assumes nothing about the data. A caller can compare endings or beginnings instead.
-- **Does a close example that fits no proportion use up a vote?** Here it doesn't. The next closest votes in its place, however far away that is.
-- **What if there are too many ties to hold?** Their number can grow exponentially, and the spec wants all of them. So there's no limit unless the caller sets one, and a call that passes it fails and never returns a part.
-- **Do long runs of one symbol have to be fast?** The spec gives no sizes. Here an input of a file name's length can be made to take minutes, whatever limits are passed ("Size" in README.md), so a caller has to limit the time itself. The alternatives are a new search that treats a run as a whole, with new proofs, or an option that fails after so many steps.
-- **Is a letter with a combining accent one symbol or two?** In `solve_text` and `predict_text` it's two, so an answer can move the accent to another letter, and the two ways to write "é" don't match. A caller can normalize its texts, or pass lists of whole letters to `solve` and `predict`. The alternative is to do that for every caller, with Unicode's tables.
+None.
 
 ## Rules that must always hold
 1. For every symbol, its count in the first and fourth sequences equals its count in the second and third.
@@ -16,10 +12,22 @@
 6. Every vote comes from one of my examples, by an analogy that I can see, and no closer example that fits is left out. An input that I stored gets only the outputs that I stored for it.
 7. The order in which I stored my examples never changes a candidate's votes or its rank.
 8. I never get more solutions or votes than I allowed, however many examples tie.
+9. An input's own examples never help to assess it. Its entry is just what deciding gives on my store without them, apart from the positions.
+10. An accepted answer is always the only candidate of rank 1. A higher least share or a smaller greatest distance can withdraw it, but never changes it or accepts one that was declined.
+11. The order of my examples never changes an accepted output, a reason, a total or a recommendation.
 
 ## Other rules
-- An example that's stored twice votes twice.
+- "Most similar" means edit distance, unless the caller asks for endings or beginnings.
+- An example that doesn't fit gives up its place to the next closest, however far away that is.
+- Ties are never cut short. There's no limit unless the caller sets one, and passing it never returns a part.
+- Long runs of one symbol may be slow, whatever limits are passed.
+- In a text, a combining accent is its own symbol.
+- An example that's stored twice votes twice, and is two of the voters that a share is out of.
 - A prediction that passes both `max_solutions` and `max_votes` may fail with either.
 - Three empty sequences have one solution, which is empty and has no pieces. Otherwise no piece is empty in all four sequences, and the two kinds alternate.
 - Symbols that both sides of an exchange start or end with go in the carried piece beside it, if there is one. So walk to walked reads as adding "ed".
 - A vote's distance under `:ending` or `:beginning` is the number of the new input's symbols that lie outside the shared part.
+- A decision's reason is the first that applies of: over a limit, nothing fits, tied, too far and too little agreement. It doesn't say which limit was passed.
+- A share or a distance that's exactly at its setting is accepted, and settings that are exactly at the ceiling qualify. Nothing is rounded.
+- An input that's stored several times is assessed once, and is right if it gets any of its outputs.
+- In recommending, a limit applies to each prediction separately, so an input can be over it with 5 voters and accepted with 1.
