@@ -2,7 +2,7 @@
 
 pub module
 
-part proofs/ballots, proofs/tally
+part deciding, proofs/ballots, proofs/tally
 
 import ./proportion { Cuttings, Puzzle, counts_balance, is_balanced, joined, rebuild, rebuilds }
 import ./reach { too_long }
@@ -343,11 +343,7 @@ pub fn predict_text(
 
   candidates =
     predict(as_chars(examples), input.char_list(), voters, similarity, max_solutions, max_votes)
-  candidates.map(candidate => Candidate<Text> {
-    output: Text.from_chars(candidate.output),
-    rank: candidate.rank,
-    votes: candidate.votes.map(text_vote),
-  })
+  candidates.map(text_candidate)
 }
 
 spec fn spells(text: Str, chars: [Char]) -> Bool {
@@ -383,6 +379,14 @@ fn as_chars(examples: [Example<Text>]) -> List<Example<List<Char>>> {
     input: example.input.char_list(),
     output: example.output.char_list(),
   })
+}
+
+fn text_candidate(candidate: Candidate<List<Char>>) -> Candidate<Text> {
+  Candidate {
+    output: Text.from_chars(candidate.output),
+    rank: candidate.rank,
+    votes: candidate.votes.map(text_vote),
+  }
 }
 
 fn text_vote(vote: Vote<List<Char>>) -> Vote<Text> {

@@ -9,7 +9,7 @@ type Word = List<Letter> where it.size <= 3
 type Store = List<Example<Word>> where it.size <= 8
 type Voters = Int where 1 <= it <= 4
 
-data Ballot { output: List<Letter>, example: Int, distance: Int, pieces: Int }
+pub data Ballot { output: List<Letter>, example: Int, distance: Int, pieces: Int }
 
 fn distance(similarity: Similarity, stored: [Letter], input: [Letter]) -> Int {
   match similarity {
@@ -19,7 +19,7 @@ fn distance(similarity: Similarity, stored: [Letter], input: [Letter]) -> Int {
   }
 }
 
-fn model_ballots(
+pub fn model_ballots(
   examples: [Example<List<Letter>>],
   input: [Letter],
   voters: Int,
@@ -49,7 +49,7 @@ fn model_ballots(
   ballots
 }
 
-fn beats(a: [Ballot], b: [Ballot]) -> Bool {
+pub fn beats(a: [Ballot], b: [Ballot]) -> Bool {
   if a.size != b.size { return a.size > b.size }
   (pieces_a, pieces_b) = (a.map(x => x.pieces).sorted()[0], b.map(x => x.pieces).sorted()[0])
   if pieces_a != pieces_b { return pieces_a < pieces_b }
