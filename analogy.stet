@@ -2,7 +2,7 @@
 
 pub module
 
-part deciding, assessing, proofs/ballots, proofs/tally
+part deciding, assessing, recommending, proofs/ballots, proofs/tally
 
 import ./proportion { Cuttings, Puzzle, counts_balance, is_balanced, joined, rebuild, rebuilds }
 import ./reach { too_long }

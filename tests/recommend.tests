@@ -1,0 +1,90 @@
+// Recommends as a user would, and compares the results with assessing each of the 81 settings.
+
+import analogy { Percentage, Recommendation, Settings, Similarity, Totals, VoterCount }
+import random
+import ./stores { Store, as_bytes, patterned_store, random_limit, shuffled, store }
+
+const verbs = "carry:carried try:tried play:played stop:stopped shop:shopped"
+
+fn by_ending(greatest_distance: Size?, totals: Totals) -> List<Recommendation> {
+  [0, 70, 100].map(least_share => Recommendation {
+    settings: Settings { similarity: :ending, voters: 1, least_share, greatest_distance },
+    totals,
+  })
+}
+
+test "all the best settings are returned, even at the very ceiling" {
+  best = analogy.recommend_text(store(verbs), 20)
+  expect best == by_ending(none, Totals { right: 4, wrong: 1, declined: 0 })
+  expect analogy.recommend(as_bytes(store(verbs)), 20) == best
+
+  assessment = analogy.assess_text(store(verbs), best[0].settings)
+  expect assessment.totals == best[0].totals
+  expect assessment.entries
+      .filter(entry => entry.verdict == :wrong)
+      .map(entry => entry.decision.answer)
+    == [:accepted("plaied")]
+}
+
+test "a lower ceiling gives up right answers, and its settings go straight to deciding" {
+  best = analogy.recommend_text(store(verbs), 19)
+  expect best == by_ending(2, Totals { right: 3, wrong: 0, declined: 2 })
+  expect analogy.decide_text(store(verbs), "hop", best[0].settings).answer == :accepted("hopped")
+
+  jump = analogy.decide_text(store(verbs), "jump", best[0].settings)
+  expect jump.answer == :declined(:too_far)
+  expect jump.candidates.map(candidate => (candidate.output, Int(candidate.votes[0].distance)))
+    == [("jumpped", 3)]
+}
+
+test "nothing is recommended if nothing is right" {
+  expect analogy.recommend_text(store(each("go:went be:was", "", "a:as b:bed"))).is_empty()
+}
+
+test "the limits apply to each prediction, and don't fail the call" {
+  examples = store("walk:walked talk:talked jump:jumped bump:bumped")
+  best = analogy.recommend_text(examples, max_votes: 1)
+  expect best.size > 0 and best.all(one => one.settings.voters == 1 and one.totals.right == 4)
+  expect analogy.recommend_text(examples, max_solutions: 1) == analogy.recommend_text(examples)
+  expect analogy.recommend_text(examples, max_solutions: 0).is_empty()
+}
+
+// The settings by their place in the order, which is a number of four digits in base 3.
+fn nth_settings(n: Int) -> Settings {
+  distances: List<Size?> = [none, 2, 1]
+  Settings {
+    similarity: [Similarity.edits, :ending, :beginning][n / 27],
+    voters: [1, 3, 5][n / 9 % 3],
+    least_share: [0, 70, 100][n / 3 % 3],
+    greatest_distance: distances[n % 3],
+  }
+}
+
+fn model_best(all: [Recommendation], ceiling: Percentage) -> List<Recommendation> {
+  // A fraction is above a whole number just when it's so once it's rounded up.
+  var best = all.filter(
+    one => one.totals.right >= 1
+      and (100 * one.totals.wrong).ceil_div(one.totals.right + one.totals.wrong) <= ceiling
+  )
+  most_right = best.map(one => one.totals.right).max()
+  best.retain(one => one.totals.right == most_right)
+  fewest_wrong = best.map(one => one.totals.wrong).min()
+  best.retain(one => one.totals.wrong == fewest_wrong)
+  best
+}
+
+test "the best are the model's, in any order of the examples" (seed: u32) {
+  var rng = random.new(seed)
+  examples = patterned_store(edit rng, 10)
+  (max_solutions, max_votes) = (random_limit(edit rng, 5), random_limit(edit rng, 12))
+  all = List.filled_by(81, n => Recommendation {
+    settings: nth_settings(n),
+    totals: analogy.assess(examples, nth_settings(n), max_solutions, max_votes).totals,
+  })
+
+  ceiling: Percentage = rng.below(101)
+  expect analogy.recommend(examples, max_solutions: max_solutions, max_votes: max_votes)
+    == model_best(all, 100)
+  expect analogy.recommend(shuffled(edit rng, examples), ceiling, max_solutions, max_votes)
+    == model_best(all, ceiling)
+}
