@@ -176,6 +176,20 @@ pub fn predict<T: Key + Copy + Owned>(
   }
 
   chosen = electorate.choose(examples, input, voters, similarity)
+  candidates = take_vote(examples, input, chosen, max_solutions, max_votes, proof_only(poll))
+  proof if poll.is_stored() { outcome.stored_is_repeated(poll, candidates) }
+  candidates
+}
+
+// Has the chosen examples vote, and returns the candidates, best first.
+fn take_vote<T: Key + Copy + Owned>(
+  examples: [Example<List<T>>],
+  input: [T],
+  chosen: [Voter],
+  max_solutions: Size?,
+  max_votes: Size?,
+  poll: ProofOnly<Poll<T>>,
+) -> List<Candidate<List<T>>> {
   var tally = Tally<T>(), quota = max_votes.map(limit => Quota { limit, left: limit })
   spec var ballots = Ballots<T> { all: [] }
   for turn, voter in chosen {
@@ -217,9 +231,7 @@ pub fn predict<T: Key + Copy + Owned>(
   }
 
   proof no_more_are_owed(poll, chosen, ballots)
-  candidates = ranking.rank(tally)
-  proof if poll.is_stored() { outcome.stored_is_repeated(poll, candidates) }
-  candidates
+  ranking.rank(tally)
 }
 
 // Returns a voter's best solutions. The search stops at whichever limit is nearer, since one voter

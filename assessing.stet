@@ -24,7 +24,7 @@ pub fn assess<T: Key + Copy + Owned>(
   var totals = Totals {}, entries = List<Entry<List<T>>>()
   for input in different_inputs(examples) {
     decision = decide(without(examples, input), input, settings, max_solutions, max_votes)
-    verdict = verdict_on(decision.answer, examples, input)
+    verdict = verdict_on(decision.answer, stored_outputs(examples, input))
     totals.add(verdict)
     entries.push(Entry { input, verdict, decision: repositioned(decision, examples, input) })
   }
@@ -44,14 +44,16 @@ fn without<T: Key + Copy + Owned>(
   examples.filter(example => example.input != input)
 }
 
-fn verdict_on<T: Key + Copy + Owned>(
-  answer: Answer<List<T>>,
+fn stored_outputs<T: Key + Copy + Owned>(
   examples: [Example<List<T>>],
   input: [T],
-) -> Verdict {
+) -> List<List<T>> {
+  examples.filter(example => example.input == input).map(example => example.output)
+}
+
+fn verdict_on<T: Key + Copy + Owned>(answer: Answer<List<T>>, stored: [List<T>]) -> Verdict {
   :accepted(output) = answer else return :declined
-  is_stored = examples.any(example => example.input == input and example.output == output)
-  if is_stored { :right } else { :wrong }
+  if stored.has(output) { :right } else { :wrong }
 }
 
 fn Totals.add(edit self, verdict: Verdict) {

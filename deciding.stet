@@ -35,32 +35,40 @@ pub fn decide<T: Key + Copy + Owned>(
   max_solutions: Size? = none,
   max_votes: Size? = none,
 ) -> Decision<List<T>> {
-  candidates = predict(
-    examples, input, settings.voters, settings.similarity, max_solutions, max_votes,
-  ) catch _ {
-    return Decision { answer: :declined(:over_limit), candidates: [] }
+  spec poll = Poll<T> { examples, input, wanted: settings.voters, similarity: settings.similarity }
+
+  chosen = electorate.choose(examples, input, settings.voters, settings.similarity)
+  prediction = predict_by(examples, input, chosen, max_solutions, max_votes, proof_only(poll))
+  Decision { answer: prediction.answer(settings), candidates: prediction.candidates }
+}
+
+// All that a decision needs to know of a vote. One that's over a limit has no candidates.
+type Prediction<S> { voter_count: Size, is_over_limit: Bool, candidates: List<Candidate<S>> }
+
+fn predict_by<T: Key + Copy + Owned>(
+  examples: [Example<List<T>>],
+  input: [T],
+  chosen: [Voter],
+  max_solutions: Size?,
+  max_votes: Size?,
+  poll: ProofOnly<Poll<T>>,
+) -> Prediction<List<T>> {
+  candidates = take_vote(examples, input, chosen, max_solutions, max_votes, poll) catch _ {
+    return Prediction { voter_count: chosen.size, is_over_limit: true, candidates: [] }
   }
 
-  Decision { answer: answer_from(candidates, count_voters(candidates), settings), candidates }
+  Prediction { voter_count: chosen.size, is_over_limit: false, candidates }
 }
 
-// A voter that backs several candidates counts once.
-fn count_voters<S>(candidates: [Candidate<S>]) -> Size {
-  Set.of(candidates.flat_map(candidate => candidate.votes.map(vote => vote.example))).size
-}
-
-fn answer_from<S: Copy + Owned>(
-  candidates: [Candidate<S>],
-  voter_count: Size,
-  settings: Settings,
-) -> Answer<S> {
-  leader = candidates.first() else return :declined(:nothing_fits)
-  if candidates.get(1)?.rank == 1 { return :declined(:tied) }
+fn Prediction.answer<S: Copy + Owned>(self, settings: Settings) -> Answer<S> {
+  if @is_over_limit { return :declined(:over_limit) }
+  leader = @candidates.first() else return :declined(:nothing_fits)
+  if @candidates.get(1)?.rank == 1 { return :declined(:tied) }
   if settings.greatest_distance is some(greatest) and leader.votes[0].distance > greatest {
     return :declined(:too_far)
   }
 
-  if leader.votes.size * 100 < settings.least_share * voter_count {
+  if leader.votes.size * 100 < settings.least_share * @voter_count {
     return :declined(:too_little_agreement)
   }
 

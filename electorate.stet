@@ -112,6 +112,13 @@ pub fn choose<T: Equal + Copy + Owned>(
   voters
 }
 
+// Takes the voters that `choose` returned, and returns those that would vote if only `wanted` had
+// been asked for.
+pub fn first_voters(chosen: [Voter], wanted: VoterCount) -> [Voter] {
+  last = chosen.get(wanted - 1) else return chosen
+  chosen[..chosen.find_where(voter => voter.distance > last.distance) else chosen.size]
+}
+
 // Returns all the examples, closest first.
 fn by_distance<T: Equal + Copy + Owned>(
   examples: [Example<List<T>>],

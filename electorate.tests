@@ -31,3 +31,11 @@ test "the caller says what closest means" {
   expect voters("stamp", 1, :beginning) == ["stalk 2"]
   expect voters("stamp", 1, :ending) == ["jump 3"]
 }
+
+test "fewer voters can be taken from the start of those that were chosen" {
+  examples = verbs.map(((x, y)) => Example { input: copy x.bytes, output: copy y.bytes })
+  (input, similarity) = (each("balk", "tako", "talk", "x").bytes, each(Similarity.all))
+  wanted: VoterCount = each(1..=5)
+  expect first_voters(choose(examples, input, 5, similarity), wanted)
+    == choose(examples, input, wanted, similarity)
+}

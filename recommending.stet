@@ -5,8 +5,10 @@ part of analogy
 // Some settings, and the totals that `assess` gives for them.
 pub data Recommendation { settings: Settings, totals: Totals }
 
+const most_voters = 5
+
 const tried_similarities: List<Similarity> = [:edits, :ending, :beginning]
-const tried_voters: List<VoterCount> = [1, 3, 5]
+const tried_voters: List<VoterCount> = [1, 3, most_voters]
 const tried_shares: List<Percentage> = [0, 70, 100]
 const tried_distances: List<Size?> = [none, 2, 1]
 
@@ -21,12 +23,51 @@ pub fn recommend<T: Key + Copy + Owned>(
   max_solutions: Size? = none,
   max_votes: Size? = none,
 ) -> List<Recommendation> {
-  trials = tried_settings().map(settings => Recommendation {
-    settings,
-    totals: assess(examples, settings, max_solutions, max_votes).totals,
-  })
+  tried = tried_settings()
+  var trials = tried.map(settings => Recommendation { settings, totals: Totals {} })
+  for input in different_inputs(examples) {
+    verdicts = verdicts_on(examples, input, tried, max_solutions, max_votes)
+    for at, verdict in verdicts { trials[at].totals.add(verdict) }
+  }
 
   best_of(trials, ceiling)
+}
+
+// Returns the verdict that `assess` would give one input, under each of the settings. Neighbors in
+// the list mostly have the same voters, so they share the search for those, and their vote.
+fn verdicts_on<T: Key + Copy + Owned>(
+  examples: [Example<List<T>>],
+  input: [T],
+  tried: [Settings],
+  max_solutions: Size?,
+  max_votes: Size?,
+) -> List<Verdict> {
+  (others, stored) = (without(examples, input), stored_outputs(examples, input))
+
+  var verdicts = List<Verdict>(), shortlist = List<Voter>()
+  var prediction = Prediction<List<T>> { voter_count: 0, is_over_limit: false, candidates: [] }
+  for at, settings in tried {
+    spec poll = Poll<T> {
+      examples: others,
+      input,
+      wanted: settings.voters,
+      similarity: settings.similarity,
+    }
+
+    is_new = at == 0 or settings.similarity != tried[at - 1].similarity
+    if is_new {
+      shortlist = electorate.choose(others, input, most_voters, settings.similarity)
+    }
+
+    chosen = electorate.first_voters(shortlist, settings.voters)
+    if is_new or chosen.size != prediction.voter_count {
+      prediction = predict_by(others, input, chosen, max_solutions, max_votes, proof_only(poll))
+    }
+
+    verdicts.push(verdict_on(prediction.answer(settings), stored))
+  }
+
+  verdicts
 }
 
 fn tried_settings() -> List<Settings> {

@@ -1,6 +1,6 @@
 // Recommends as a user would, and compares the results with assessing each of the 81 settings.
 
-import analogy { Percentage, Recommendation, Settings, Similarity, Totals, VoterCount }
+import analogy { Example, Percentage, Recommendation, Settings, Similarity, Totals, VoterCount }
 import random
 import ./stores { Store, as_bytes, patterned_store, random_limit, shuffled, store }
 
@@ -39,6 +39,20 @@ test "a lower ceiling gives up right answers, and its settings go straight to de
 
 test "nothing is recommended if nothing is right" {
   expect analogy.recommend_text(store(each("go:went be:was", "", "a:as b:bed"))).is_empty()
+}
+
+test "the default ceiling allows any number of wrong answers" {
+  // Each word has one close neighbor, and only the first pair agree.
+  var examples = List<Example<List<Int>>>()
+  for word in 0..202 {
+    input: List<Int> = [word / 2, word / 2, 1000 + word]
+    examples.push(Example { output: input + [-max(word, 1)], input })
+  }
+
+  // The limit leaves only the settings with which that neighbor votes alone.
+  expect analogy.recommend(examples, max_votes: 1)[0].totals
+    == Totals { right: 2, wrong: 200, declined: 0 }
+  expect analogy.recommend(examples, 99, max_votes: 1).is_empty()
 }
 
 test "the limits apply to each prediction, and don't fail the call" {

@@ -1,0 +1,36 @@
+// Assesses and recommends for 2,000 ten-letter words, and prints how long each call took.
+import analogy { Example }
+import random
+import tasks
+
+fn word(edit rng: random.Rng) -> Text {
+  var text = ""
+  for _ in 0..10 { text.push_char(Char(u8(Int('a') + rng.below(26)))) }
+  text
+}
+
+// Fails if the call takes 15 seconds. It counts processor time, which other work changes less.
+fn timed(name: Str, is_right: fn() -> Bool) {
+  start = Clock.monotonic()
+  if not tasks.isolated(limits: tasks.Limits { cpu: :total(15s) }, () => is_right()) {
+    panic("a large store got a wrong answer")
+  }
+
+  Console.print("{name}: {Clock.monotonic() - start}")
+}
+
+fn main() {
+  var rng = random.new(1)
+  inputs = List.filled_by(2000, _ => word(edit rng))
+
+  regular = inputs.map(input => Example<Text> { input, output: "{input}ed" })
+  timed("assessing", () => analogy.assess_text(regular).totals.right == 2000)
+  timed("recommending", () => {
+    best = analogy.recommend_text(regular)
+    best.size > 0 and best.all(one => one.totals.right == 2000)
+  })
+
+  // Here almost no example fits, so each search for voters goes through the whole store.
+  unrelated = inputs.map(input => Example<Text> { input, output: word(edit rng) })
+  timed("recommending when nothing fits", () => analogy.recommend_text(unrelated).is_empty())
+}
