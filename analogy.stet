@@ -127,9 +127,7 @@ pub fn predict<T: Key + Copy + Owned>(
   spec poll = Poll<T> { examples, input, wanted: voters, similarity }
   claim terminates
   claim never panics except [too_long]
-  claim before too_long(_) {
-    is_huge(input) or any example in examples { is_huge(example.input) or is_huge(example.output) }
-  }
+  claim before too_long(_) { has_huge(examples) or is_huge(input) }
 
   // However many examples tie, the answer is no larger than the caller allowed.
   claim if succeeds and max_votes is some(most) {
@@ -137,11 +135,8 @@ pub fn predict<T: Key + Copy + Owned>(
   }
 
   // It fails exactly when one of the caller's limits is passed, and names one that is.
-  spec has_too_many_solutions = max_solutions is some(most) and any example in examples {
-    poll.may_vote(example) and poll.puzzle(example).has_more_solutions_than(most, 0)
-  }
-
-  spec has_too_many_votes = max_votes is some(most) and outcome.owes_more_votes_than(poll, most)
+  spec has_too_many_solutions = outcome.passes_max_solutions(poll, max_solutions)
+  spec has_too_many_votes = outcome.passes_max_votes(poll, max_votes)
   claim fails == (has_too_many_solutions or has_too_many_votes)
   claim if fails TooManySolutions { limit } { has_too_many_solutions and max_solutions == limit }
   claim if fails TooManyVotes { limit } { has_too_many_votes and max_votes == limit }
@@ -190,6 +185,28 @@ fn take_vote<T: Key + Copy + Owned>(
   max_votes: Size?,
   poll: ProofOnly<Poll<T>>,
 ) -> List<Candidate<List<T>>> {
+  proved require poll.examples == examples, poll.input == input, poll.has_voters(chosen)
+  claim terminates
+  claim never panics except [too_long]
+  claim before too_long(_) { has_huge(examples) or is_huge(input) }
+
+  spec has_too_many_solutions = outcome.passes_max_solutions(poll, max_solutions)
+  spec has_too_many_votes = outcome.passes_max_votes(poll, max_votes)
+  claim fails == (has_too_many_solutions or has_too_many_votes)
+  claim if fails TooManySolutions { limit } { has_too_many_solutions and max_solutions == limit }
+  claim if fails TooManyVotes { limit } { has_too_many_votes and max_votes == limit }
+  claim if succeeds and max_votes is some(most) {
+    result.sum(candidate => candidate.votes.size) <= most
+  }
+
+  claim if succeeds and chosen.size > 0 { result.size > 0 }
+  claim if succeeds { result.all_distinct(candidate => candidate.output) }
+  claim if succeeds { outcome.has_true_votes(poll, result) }
+  claim if succeeds { ranking.are_ranked(result) }
+  claim if succeeds {
+    every i in 1..result.size { result[i - 1].votes.size >= result[i].votes.size }
+  }
+
   var tally = Tally<T>(), quota = max_votes.map(limit => Quota { limit, left: limit })
   spec var ballots = Ballots<T> { all: [] }
   for turn, voter in chosen {
@@ -272,6 +289,10 @@ fn cast_votes<T: Key + Copy + Owned>(
 }
 
 spec fn is_huge<T: Exact>(sequence: [T]) -> Bool { sequence.size > 16_000_000 }
+
+spec fn has_huge<T: Copy + Owned>(examples: [Example<List<T>>]) -> Bool {
+  any example in examples { is_huge(example.input) or is_huge(example.output) }
+}
 
 // Whether an output has a vote, and each vote is a true analogy from one of the examples.
 spec fn is_supported<T: Equal + Copy + Owned>(

@@ -89,6 +89,19 @@ pub spec fn owes_more_votes_than<T: Equal + Copy + Owned>(poll: Poll<T>, limit: 
   any many: Ballots<T> { many.all.size > limit and are_owed(poll, many.all) }
 }
 
+pub spec fn passes_max_votes<T: Equal + Copy + Owned>(poll: Poll<T>, max_votes: Size?) -> Bool {
+  max_votes is some(most) and owes_more_votes_than(poll, most)
+}
+
+pub spec fn passes_max_solutions<T: Equal + Copy + Owned>(
+  poll: Poll<T>,
+  max_solutions: Size?,
+) -> Bool {
+  max_solutions is some(most) and any example in poll.examples {
+    poll.may_vote(example) and poll.puzzle(example).has_more_solutions_than(most, 0)
+  }
+}
+
 // "x is to y as x is to what?" has y as its only best solution.
 proof fn repeats_output<T: Equal + Copy + Owned>(
   poll: Poll<T>,
