@@ -8,7 +8,8 @@ import ./proportion { Cuttings, Puzzle, counts_balance, is_balanced, joined, reb
 import ./reach { too_long }
 import ./search
 import ./electorate { Poll, Voter }
-import ./outcome { Ballot, Ballots, are_fair, are_owed, has_vote_of, is_best }
+import ./outcome { Ballot, Ballots, Outcome, are_fair, are_owed, has_vote_of, is_best }
+import ./question { Question, is_called_for }
 import ./ranking
 import ./similarity as similarities
 
@@ -359,20 +360,10 @@ pub fn predict_text(
     predict(as_chars(examples), input.char_list(), voters, similarity, max_solutions, max_votes)
   claim terminates
   claim never panics except [too_long]
-  claim before too_long(_) {
-    is_huge(utf8_chars(input)) or any example in examples {
-      is_huge(utf8_chars(example.input)) or is_huge(utf8_chars(example.output))
-    }
-  }
+  claim before too_long(_) { has_huge_text(examples) or is_huge(utf8_chars(input)) }
 
   claim if of_chars fails problem { fails problem }
-  claim if of_chars returns expected {
-    succeeds and result.size == expected.size and every i, candidate in result {
-      spells(candidate.output, expected[i].output)
-        and candidate.rank == expected[i].rank
-        and spell_votes(candidate.votes, expected[i].votes)
-    }
-  }
+  claim if of_chars returns expected { succeeds and spell_candidates(result, expected) }
 
   candidates =
     predict(as_chars(examples), input.char_list(), voters, similarity, max_solutions, max_votes)
@@ -400,6 +391,20 @@ spec fn spell_votes(texts: [Vote<Text>], votes: [Vote<List<Char>>]) -> Bool {
     text.example == votes[i].example
       and text.distance == votes[i].distance
       and spell_pieces(text.pieces, votes[i].pieces)
+  }
+}
+
+spec fn spell_candidates(texts: [Candidate<Text>], candidates: [Candidate<List<Char>>]) -> Bool {
+  texts.size == candidates.size and every i, text in texts {
+    spells(text.output, candidates[i].output)
+      and text.rank == candidates[i].rank
+      and spell_votes(text.votes, candidates[i].votes)
+  }
+}
+
+spec fn has_huge_text(examples: [Example<Text>]) -> Bool {
+  any example in examples {
+    is_huge(utf8_chars(example.input)) or is_huge(utf8_chars(example.output))
   }
 }
 

@@ -35,15 +35,54 @@ pub fn decide<T: Key + Copy + Owned>(
   max_solutions: Size? = none,
   max_votes: Size? = none,
 ) -> Decision<List<T>> {
-  spec poll = Poll<T> { examples, input, wanted: settings.voters, similarity: settings.similarity }
+  spec asked = Question<T> { examples, input, settings, max_solutions, max_votes }
+  spec predicted =
+    predict(examples, input, settings.voters, settings.similarity, max_solutions, max_votes)
+  claim terminates
+  claim never panics except [too_long]
+  claim before too_long(_) { has_huge(examples) or is_huge(input) }
+
+  // The candidates are the prediction's, and the answer follows the rules.
+  claim if predicted returns candidates { identical(result.candidates, candidates) }
+  claim if predicted fails _ { result.answer is :declined(:over_limit) }
+  claim asked.is_decided_by(result.answer, result.candidates)
+
+  // What's accepted is the only candidate of rank 1, and a true analogy.
+  claim if result.answer is :accepted(output) {
+    result.candidates.size > 0 and every at, candidate in result.candidates {
+      (candidate.rank == 1) == (at == 0) and (candidate.output == output) == (at == 0)
+    }
+  }
+
+  claim if result.answer is :accepted(output) {
+    is_supported(output, result.candidates[0].votes, examples, input)
+  }
 
   chosen = electorate.choose(examples, input, settings.voters, settings.similarity)
-  prediction = predict_by(examples, input, chosen, max_solutions, max_votes, proof_only(poll))
+  prediction =
+    predict_by(examples, input, chosen, max_solutions, max_votes, proof_only(asked.poll()))
   Decision { answer: prediction.answer(settings), candidates: prediction.candidates }
 }
 
 // All that a decision needs to know of a vote. One that's over a limit has no candidates.
-type Prediction<S> { voter_count: Size, is_over_limit: Bool, candidates: List<Candidate<S>> }
+type Prediction<T> { voter_count: Size, is_over_limit: Bool, candidates: List<Candidate<List<T>>> }
+
+spec fn Prediction.is_for<T: Key + Copy + Owned>(
+  self,
+  poll: Poll<T>,
+  max_solutions: Size?,
+  max_votes: Size?,
+) -> Bool {
+  @voter_count == poll.count_voters()
+    and @is_over_limit
+      == (outcome.passes_max_solutions(poll, max_solutions)
+        or outcome.passes_max_votes(poll, max_votes))
+    and if @is_over_limit {
+      @candidates.is_empty()
+    } else {
+      Outcome<T> { poll, candidates: @candidates }.is_true()
+    }
+}
 
 fn predict_by<T: Key + Copy + Owned>(
   examples: [Example<List<T>>],
@@ -52,7 +91,11 @@ fn predict_by<T: Key + Copy + Owned>(
   max_solutions: Size?,
   max_votes: Size?,
   poll: ProofOnly<Poll<T>>,
-) -> Prediction<List<T>> {
+) -> Prediction<T> {
+  proved require poll.examples == examples, poll.input == input, poll.has_voters(chosen)
+  claim result.is_for(poll, max_solutions, max_votes) and result.voter_count == chosen.size
+
+  proof poll.counts_voters(chosen)
   candidates = take_vote(examples, input, chosen, max_solutions, max_votes, poll) catch _ {
     return Prediction { voter_count: chosen.size, is_over_limit: true, candidates: [] }
   }
@@ -60,7 +103,21 @@ fn predict_by<T: Key + Copy + Owned>(
   Prediction { voter_count: chosen.size, is_over_limit: false, candidates }
 }
 
-fn Prediction.answer<S: Copy + Owned>(self, settings: Settings) -> Answer<S> {
+fn Prediction.answer<T: Key + Copy + Owned>(self, settings: Settings) -> Answer<List<T>> {
+  proved require ranking.are_ranked(@candidates),
+    @candidates.all_distinct(candidate => candidate.output)
+  proved require every candidate in @candidates {
+    candidate.votes.size > 0
+      and every vote in candidate.votes { candidate.votes[0].distance <= vote.distance }
+  }
+
+  claim if @is_over_limit {
+    result is :declined(:over_limit)
+  } else {
+    is_called_for(result, @candidates, @voter_count, settings)
+  }
+
+  proof ranking.leaders_come_first(@candidates)
   if @is_over_limit { return :declined(:over_limit) }
   leader = @candidates.first() else return :declined(:nothing_fits)
   if @candidates.get(1)?.rank == 1 { return :declined(:tied) }
@@ -83,10 +140,26 @@ pub fn decide_text(
   max_solutions: Size? = none,
   max_votes: Size? = none,
 ) -> Decision<Text> {
+  spec of_chars = decide(as_chars(examples), input.char_list(), settings, max_solutions, max_votes)
+  claim terminates
+  claim never panics except [too_long]
+  claim before too_long(_) { has_huge_text(examples) or is_huge(utf8_chars(input)) }
+  claim spells_decision(result, of_chars)
+
   text_decision(decide(as_chars(examples), input.char_list(), settings, max_solutions, max_votes))
 }
 
+spec fn spells_decision(text: Decision<Text>, decision: Decision<List<Char>>) -> Bool {
+  spell_candidates(text.candidates, decision.candidates) and match (text.answer, decision.answer) {
+    (:accepted(word), :accepted(chars)) => spells(word, chars)
+    (:declined(reason), :declined(expected)) => reason == expected
+    else => false
+  }
+}
+
 fn text_decision(decision: Decision<List<Char>>) -> Decision<Text> {
+  claim spells_decision(result, decision)
+
   Decision {
     answer: match decision.answer {
       :accepted(output) => :accepted(Text.from_chars(output))

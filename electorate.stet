@@ -51,6 +51,10 @@ pub spec fn Poll.may_vote<T: Equal + Copy + Owned>(self, example: Example<List<T
   @fits(example) and @count_closer(@distance(example)) < @wanted
 }
 
+pub spec fn Poll.count_voters<T: Equal + Copy + Owned>(self) -> Int {
+  @examples.count(example => @may_vote(example))
+}
+
 spec fn Poll.is_at_true_distance<T: Equal>(self, voter: Voter) -> Bool {
   voter.example < @examples.size and voter.distance == @distance(@examples[voter.example])
 }

@@ -1,8 +1,10 @@
 // For proofs only. Says exactly which votes a prediction has.
 
+part proofs/order
+
 import ./electorate { Example, Poll }
 import ./proportion { Cutting, Piece, Puzzle, is_balanced, joined, rebuilds }
-import ./ranking { Candidate, Vote }
+import ./ranking { Candidate, Vote, are_ranked, beats }
 
 // Whether the output is one of the puzzle's best solutions.
 pub spec fn is_best<T: Equal + Copy + Owned>(puzzle: Puzzle<T>, output: [T]) -> Bool {
@@ -69,6 +71,15 @@ pub spec fn has_true_votes<T: Equal + Copy + Owned>(
         }
       }
     }
+}
+
+// A poll, and the candidates that it gave.
+pub spec data Outcome<T> { poll: Poll<T>, candidates: List<Candidate<List<T>>> }
+
+pub spec fn Outcome.is_true<T: Equal + Copy + Owned>(self) -> Bool {
+  has_true_votes(@poll, @candidates)
+    and are_ranked(@candidates)
+    and @candidates.all_distinct(candidate => candidate.output)
 }
 
 // A vote, by the position of its example and the output that it's for.

@@ -1,12 +1,8 @@
 // This file is only here for its proofs. The package's users can't import it.
 
-part proofs/order
-
 import ./analogy { Example, Similarity, VoterCount }
 import ./electorate { Poll }
-import ./outcome { backs, has_true_votes, has_vote_of, is_fair }
-import ./proportion { Cutting }
-import ./ranking { Candidate, Vote, are_ranked, beats }
+import ./outcome { Outcome, outcomes_agree }
 
 // The order of the examples changes no candidate, count of votes or rank. Since the two lists can
 // trade places, it adds no candidate either.
@@ -64,4 +60,5 @@ fn use_symbol<T: Key + Copy + Owned>() {
   // Nothing needs this step, but it has the law above proved for T too.
   proof order_changes_nothing<T>([], [], [], 1, :edits, none, none)
   _ = analogy.predict<T>([], [])
+  _ = analogy.decide<T>([], [])
 }

@@ -45,7 +45,7 @@ fn verdicts_on<T: Key + Copy + Owned>(
   (others, stored) = (without(examples, input), stored_outputs(examples, input))
 
   var verdicts = List<Verdict>(), shortlist = List<Voter>()
-  var prediction = Prediction<List<T>> { voter_count: 0, is_over_limit: false, candidates: [] }
+  var prediction = Prediction<T> { voter_count: 0, is_over_limit: false, candidates: [] }
   for at, settings in tried {
     spec poll = Poll<T> {
       examples: others,

@@ -1,21 +1,12 @@
 // Why two outcomes agree if their examples differ only in order: each vote has a twin in the other.
 
-part of proved
+part of outcome
 
-spec fn is_reordering<T: Equal + Copy + Owned>(poll: Poll<T>, other: Poll<T>) -> Bool {
+pub spec fn is_reordering<T: Equal + Copy + Owned>(poll: Poll<T>, other: Poll<T>) -> Bool {
   is_permutation(poll.examples, other.examples)
     and poll.input == other.input
     and poll.wanted == other.wanted
     and poll.similarity == other.similarity
-}
-
-// A poll, and the candidates that it gave.
-spec data Outcome<T> { poll: Poll<T>, candidates: List<Candidate<List<T>>> }
-
-spec fn Outcome.is_true<T: Equal + Copy + Owned>(self) -> Bool {
-  has_true_votes(@poll, @candidates)
-    and are_ranked(@candidates)
-    and @candidates.all_distinct(candidate => candidate.output)
 }
 
 spec fn Outcome.reorders<T: Equal + Copy + Owned>(self, other: Outcome<T>) -> Bool {
@@ -46,7 +37,7 @@ proof fn counts_backers<T: Equal + Copy + Owned>(ours: Outcome<T>, one: Candidat
 
   owed = range_list(0, poll.examples.size).filter(at => backs(poll, poll.examples[at], one.output))
   cast = one.votes.map(vote => Int(vote.example))
-  prove outcome.are_fair(poll, one.votes, one.output)
+  prove are_fair(poll, one.votes, one.output)
   prove every vote in one.votes { owed.has(vote.example) } by {
     fair_is_backed(poll, vote, one.output)
   }
@@ -169,7 +160,7 @@ proof fn twin_ranks_no_higher<T: Equal + Copy + Owned>(
   pigeonhole(better, rival => rival.output, outputs)
 }
 
-proof fn outcomes_agree<T: Equal + Copy + Owned>(ours: Outcome<T>, theirs: Outcome<T>) {
+pub proof fn outcomes_agree<T: Equal + Copy + Owned>(ours: Outcome<T>, theirs: Outcome<T>) {
   require ours.reorders(theirs)
   claim every one in ours.candidates {
     any twin in theirs.candidates {

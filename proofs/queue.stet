@@ -53,3 +53,19 @@ proof fn closer_come_first<T: Equal + Copy + Owned>(
     }
   }
 }
+
+pub proof fn Poll.counts_voters<T: Equal + Copy + Owned>(self, voters: [Voter]) {
+  require @has_voters(voters)
+  claim voters.size == @count_voters()
+
+  allowed = range_list(0, @examples.size).filter(at => @may_vote(@examples[at]))
+  listed = voters.map(voter => Int(voter.example))
+  prove every voter in voters { allowed.has(voter.example) } by {
+    prove @is_at_true_distance(voter) and @may_vote(@examples[voter.example])
+    prove range_list(0, @examples.size)[voter.example] == voter.example
+  }
+
+  prove every at in allowed { listed.has(at) }
+  pigeonhole(voters, voter => Int(voter.example), allowed)
+  pigeonhole(allowed, at => at, listed)
+}

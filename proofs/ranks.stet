@@ -28,3 +28,15 @@ proof fn counts_better<S>(sorted: [Candidate<S>], at: Int) {
     prove every other in sorted { beats(other.votes, own) == beats(other.votes, previous) }
   }
 }
+
+// The first candidate has rank 1, and if the second hasn't, no other has.
+pub proof fn leaders_come_first<S>(candidates: [Candidate<S>]) {
+  require are_ranked(candidates), every candidate in candidates { candidate.votes.size > 0 }
+  claim if candidates.size > 0 { candidates[0].rank == 1 }
+  claim every at in 1..candidates.size { candidates[at].rank != 1 or candidates[1].rank == 1 } by {
+    if candidates[1].rank != 1 {
+      prove beats(candidates[0].votes, candidates[1].votes)
+      prove beats(candidates[0].votes, candidates[at].votes)
+    }
+  }
+}
