@@ -203,6 +203,7 @@ fn take_vote<T: Key + Copy + Owned>(
   claim if succeeds and chosen.size > 0 { result.size > 0 }
   claim if succeeds { result.all_distinct(candidate => candidate.output) }
   claim if succeeds { outcome.has_true_votes(poll, result) }
+  claim if succeeds { outcome.has_every_output(poll, result) }
   claim if succeeds { ranking.are_ranked(result) }
   claim if succeeds {
     every i in 1..result.size { result[i - 1].votes.size >= result[i].votes.size }
@@ -231,6 +232,7 @@ fn take_vote<T: Key + Copy + Owned>(
 
     invariant ballots.all.size == count_votes(tally)
     invariant are_ballots_of(poll, ballots.all, chosen[..turn])
+    invariant every ballot in ballots.all { tally.has(ballot.output) }
     invariant quota?.limit == max_votes
     invariant if quota is some(votes) { votes.left == votes.limit - ballots.all.size }
 
@@ -249,6 +251,7 @@ fn take_vote<T: Key + Copy + Owned>(
   }
 
   proof no_more_are_owed(poll, chosen, ballots)
+  proof owed_are_cast(poll, chosen, ballots)
   ranking.rank(tally)
 }
 

@@ -80,7 +80,7 @@ spec fn Prediction.is_for<T: Key + Copy + Owned>(
     and if @is_over_limit {
       @candidates.is_empty()
     } else {
-      Outcome<T> { poll, candidates: @candidates }.is_true()
+      Outcome<T> { poll, candidates: @candidates }.is_true_within(max_votes)
     }
 }
 

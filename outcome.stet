@@ -82,6 +82,13 @@ pub spec fn Outcome.is_true<T: Equal + Copy + Owned>(self) -> Bool {
     and @candidates.all_distinct(candidate => candidate.output)
 }
 
+// Whether it's true and complete, with no more votes than the limit.
+pub spec fn Outcome.is_true_within<T: Equal + Copy + Owned>(self, max_votes: Size?) -> Bool {
+  @is_true()
+    and has_every_output(@poll, @candidates)
+    and not (max_votes is some(most) and @candidates.sum(candidate => candidate.votes.size) > most)
+}
+
 // A vote, by the position of its example and the output that it's for.
 pub spec data Ballot<T> { example: Int, output: List<T> }
 
@@ -94,6 +101,18 @@ pub spec fn is_owed<T: Equal + Copy + Owned>(poll: Poll<T>, ballot: Ballot<T>) -
 // Whether these are different votes, and each of them is owed.
 pub spec fn are_owed<T: Equal + Copy + Owned>(poll: Poll<T>, ballots: [Ballot<T>]) -> Bool {
   ballots.all_distinct(ballot => ballot) and every ballot in ballots { is_owed(poll, ballot) }
+}
+
+// Unlike `has_true_votes`, this also covers an output that would be too long for a List.
+pub spec fn has_every_output<T: Equal + Copy + Owned>(
+  poll: Poll<T>,
+  candidates: [Candidate<List<T>>],
+) -> Bool {
+  every ballot: Ballot<T> {
+    if is_owed(poll, ballot) {
+      any candidate in candidates { candidate.output == ballot.output }
+    }
+  }
 }
 
 pub spec fn owes_more_votes_than<T: Equal + Copy + Owned>(poll: Poll<T>, limit: Int) -> Bool {

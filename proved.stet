@@ -1,8 +1,9 @@
 // This file is only here for its proofs. The package's users can't import it.
 
-import ./analogy { Example, Similarity, VoterCount }
+import ./analogy { Example, Settings, Similarity, VoterCount, decide }
 import ./electorate { Poll }
 import ./outcome { Outcome, outcomes_agree }
+import ./question { Question, answers_agree }
 
 // The order of the examples changes no candidate, count of votes or rank. Since the two lists can
 // trade places, it adds no candidate either.
@@ -42,6 +43,51 @@ pub proof fn order_changes_nothing<T: Key + Copy + Owned>(
   }
 }
 
+// Nor does it change an accepted output or a reason, which includes whether a limit is passed.
+pub proof fn order_changes_no_answer<T: Key + Copy + Owned>(
+  examples: [Example<List<T>>],
+  shuffled: [Example<List<T>>],
+  input: [T],
+  settings: Settings,
+  max_solutions: Size?,
+  max_votes: Size?,
+) {
+  require is_permutation(examples, shuffled)
+  claim if decide(examples, input, settings, max_solutions, max_votes) returns ours
+      and decide(shuffled, input, settings, max_solutions, max_votes) returns theirs {
+    ours.answer == theirs.answer
+  }
+
+  asked = Question<T> { examples, input, settings, max_solutions, max_votes }
+  if decide(examples, input, settings, max_solutions, max_votes) returns ours
+      and decide(shuffled, input, settings, max_solutions, max_votes) returns theirs {
+    answers_agree(asked, Question { ..asked, examples: shuffled }, ours, theirs)
+  }
+}
+
+// A higher least share or a smaller greatest distance can only withdraw an answer. Whatever they
+// accept is accepted without them too.
+pub proof fn stricter_only_withdraws<T: Key + Copy + Owned>(
+  examples: [Example<List<T>>],
+  input: [T],
+  lax: Settings,
+  strict: Settings,
+  max_solutions: Size?,
+  max_votes: Size?,
+) {
+  require strict.similarity == lax.similarity, strict.voters == lax.voters
+  require strict.least_share >= lax.least_share
+  require if lax.greatest_distance is some(far) {
+    strict.greatest_distance is some(near) and near <= far
+  }
+
+  claim if decide(examples, input, lax, max_solutions, max_votes) returns before
+      and decide(examples, input, strict, max_solutions, max_votes) returns after
+      and after.answer is :accepted(_) {
+    before.answer == after.answer
+  }
+}
+
 pub data Part { code: Text, size: Int }
 
 // A generic function's claims are only proved for the types that it's used with. This has them
@@ -57,8 +103,10 @@ pub fn use_each_kind_of_symbol() {
 fn use_symbol<T: Key + Copy + Owned>() {
   claim succeeds
 
-  // Nothing needs this step, but it has the law above proved for T too.
+  // Nothing needs these steps, but they have the laws above proved for T too.
   proof order_changes_nothing<T>([], [], [], 1, :edits, none, none)
+  proof order_changes_no_answer<T>([], [], [], Settings {}, none, none)
+  proof stricter_only_withdraws<T>([], [], Settings {}, Settings {}, none, none)
   _ = analogy.predict<T>([], [])
-  _ = analogy.decide<T>([], [])
+  _ = decide<T>([], [])
 }

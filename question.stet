@@ -1,8 +1,13 @@
 // For proofs only. Says exactly which answer a decision has.
 
+part proofs/answers
+
 import ./analogy { Answer, Decision, Reason, Settings }
 import ./electorate { Example, Poll }
-import ./outcome { Outcome, passes_max_solutions, passes_max_votes }
+import ./outcome {
+  Outcome, have_twin_candidates, is_reordering, outcomes_agree, passes_max_solutions,
+  passes_max_votes, reordering_owes_no_more,
+}
 import ./ranking { Candidate }
 
 // What a decision is asked, as claims speak of it.
@@ -37,7 +42,7 @@ pub spec fn Question.is_decided_by<T: Equal + Copy + Owned>(
     return answer is :declined(:over_limit) and candidates.is_empty()
   }
 
-  Outcome<T> { poll: @poll(), candidates }.is_true()
+  Outcome<T> { poll: @poll(), candidates }.is_true_within(@max_votes)
     and is_called_for(answer, candidates, @poll().count_voters(), @settings)
 }
 

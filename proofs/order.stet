@@ -118,14 +118,25 @@ proof fn twins_are_alike<T: Equal + Copy + Owned>(
   candidate_has_twin(theirs, ours, twin)
   counts_backers(ours, one)
   counts_backers(theirs, twin)
-  (poll, other) = (ours.poll, theirs.poll)
+  same_count_of_backers(ours.poll, theirs.poll, one.output)
+}
+
+proof fn same_count_of_backers<T: Equal + Copy + Owned>(
+  poll: Poll<T>,
+  other: Poll<T>,
+  output: List<T>,
+) {
+  require is_reordering(poll, other)
+  claim poll.examples.count(example => backs(poll, example, output))
+    == other.examples.count(example => backs(other, example, output))
+
   prove every example in other.examples {
-    backs(poll, example, one.output) == backs(other, example, one.output)
+    backs(poll, example, output) == backs(other, example, output)
   } by {
-    same_backers(poll, other, example, one.output)
+    same_backers(poll, other, example, output)
   }
 
-  permutation_filter(poll.examples, other.examples, example => backs(poll, example, one.output))
+  permutation_filter(poll.examples, other.examples, example => backs(poll, example, output))
 }
 
 proof fn alike_beat_alike<S>(a: [Vote<S>], b: [Vote<S>], a_twin: [Vote<S>], b_twin: [Vote<S>]) {
@@ -164,7 +175,7 @@ pub proof fn outcomes_agree<T: Equal + Copy + Owned>(ours: Outcome<T>, theirs: O
   require ours.reorders(theirs)
   claim every one in ours.candidates {
     any twin in theirs.candidates {
-      twin.output == one.output and twin.votes.size == one.votes.size and twin.rank == one.rank
+      twin.output == one.output and twin.rank == one.rank and are_alike(one.votes, twin.votes)
     }
   } by {
     candidate_has_twin(ours, theirs, one)
@@ -173,5 +184,116 @@ pub proof fn outcomes_agree<T: Equal + Copy + Owned>(ours: Outcome<T>, theirs: O
       twin_ranks_no_higher(ours, theirs, one, twin)
       twin_ranks_no_higher(theirs, ours, twin, one)
     }
+  }
+}
+
+// Whether each of the candidates has a twin, of the same rank and with votes that are alike.
+pub spec fn have_twin_candidates<S: Equal>(ours: [Candidate<S>], theirs: [Candidate<S>]) -> Bool {
+  every one in ours {
+    any twin in theirs {
+      twin.output == one.output and twin.rank == one.rank and are_alike(one.votes, twin.votes)
+    }
+  }
+}
+
+// No more votes are owed than the candidates have, if each has one for every example that backs it.
+proof fn ballots_are_cast<T: Key + Copy + Owned>(
+  poll: Poll<T>,
+  ballots: [Ballot<T>],
+  candidates: [Candidate<List<T>>],
+) {
+  require are_owed(poll, ballots)
+  require every ballot in ballots {
+    any one in candidates { one.output == ballot.output }
+  }
+
+  require every one in candidates {
+    one.votes.size == poll.examples.count(example => backs(poll, example, one.output))
+  }
+
+  claim ballots.size <= candidates.sum(one => one.votes.size)
+  decreases candidates.size
+
+  if candidates.last() is some(last) {
+    own = ballots.filter(ballot => ballot.output == last.output)
+    rest = ballots.filter(ballot => ballot.output != last.output)
+    prove own.size + rest.size == ballots.size
+    ballots_are_cast(poll, rest, candidates[..candidates.size - 1])
+    ballots_have_backers(poll, own, last.output)
+  } else {
+    prove ballots.size == 0 by {
+      if ballots.size > 0 { prove ballots.has(ballots[0]) }
+    }
+  }
+}
+
+proof fn ballots_have_backers<T: Key + Copy + Owned>(
+  poll: Poll<T>,
+  ballots: [Ballot<T>],
+  output: List<T>,
+) {
+  require are_owed(poll, ballots), every ballot in ballots { ballot.output == output }
+  claim ballots.size <= poll.examples.count(example => backs(poll, example, output))
+
+  owed = range_list(0, poll.examples.size).filter(at => backs(poll, poll.examples[at], output))
+  prove every ballot in ballots { owed.has(ballot.example) } by {
+    prove is_owed(poll, ballot)
+    prove range_list(0, poll.examples.size)[ballot.example] == ballot.example
+  }
+
+  prove ballots.all_distinct(ballot => ballot.example)
+  pigeonhole(ballots, ballot => ballot.example, owed)
+}
+
+proof fn owed_has_candidate<T: Key + Copy + Owned>(
+  ours: Outcome<T>,
+  other: Poll<T>,
+  ballot: Ballot<T>,
+) {
+  spec poll = ours.poll
+
+  require has_every_output(poll, ours.candidates),
+    is_reordering(poll, other),
+    is_owed(other, ballot)
+
+  claim any one in ours.candidates { one.output == ballot.output }
+
+  example = other.examples[ballot.example]
+  same_backers(poll, other, example, ballot.output)
+  prove poll.examples.has(example)
+  at = poll.examples.find(example) else poll.examples.size
+  prove is_owed(poll, Ballot<T> { example: at, output: ballot.output })
+}
+
+// If the examples owe no more than some number of votes in one order, they don't in any.
+pub proof fn reordering_owes_no_more<T: Key + Copy + Owned>(
+  ours: Outcome<T>,
+  other: Poll<T>,
+  limit: Int,
+) {
+  spec poll = ours.poll
+
+  require ours.is_true(), has_every_output(poll, ours.candidates), is_reordering(poll, other)
+  require ours.candidates.sum(one => one.votes.size) <= limit
+
+  claim not owes_more_votes_than(other, limit)
+
+  prove every one in ours.candidates {
+    one.votes.size == other.examples.count(example => backs(other, example, one.output))
+  } by {
+    counts_backers(ours, one)
+    same_count_of_backers(poll, other, one.output)
+  }
+
+  prove every many: Ballots<T> {
+    if are_owed(other, many.all) { many.all.size <= limit }
+  } by {
+    prove every ballot in many.all {
+      any one in ours.candidates { one.output == ballot.output }
+    } by {
+      owed_has_candidate(ours, other, ballot)
+    }
+
+    ballots_are_cast(other, many.all, ours.candidates)
   }
 }
