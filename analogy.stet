@@ -12,6 +12,7 @@ import ./outcome { Ballot, Ballots, Outcome, are_fair, are_owed, has_vote_of, is
 import ./question { Question, is_called_for }
 import ./ranking
 import ./similarity as similarities
+import ./trial { Trial, inputs_of, is_nth_other, is_repositioned, is_same_candidate, is_same_vote }
 
 pub type Piece<S> = proportion.Piece<S>
 pub type Term = proportion.Term

@@ -47,15 +47,15 @@ pub fn decide<T: Key + Copy + Owned>(
   claim if predicted fails _ { result.answer is :declined(:over_limit) }
   claim asked.is_decided_by(result.answer, result.candidates)
 
-  // What's accepted is the only candidate of rank 1, and a true analogy.
+  // What's accepted is the only candidate of rank 1, and no candidate is invented.
   claim if result.answer is :accepted(output) {
     result.candidates.size > 0 and every at, candidate in result.candidates {
       (candidate.rank == 1) == (at == 0) and (candidate.output == output) == (at == 0)
     }
   }
 
-  claim if result.answer is :accepted(output) {
-    is_supported(output, result.candidates[0].votes, examples, input)
+  claim every candidate in result.candidates {
+    is_supported(candidate.output, candidate.votes, examples, input)
   }
 
   chosen = electorate.choose(examples, input, settings.voters, settings.similarity)

@@ -1,6 +1,6 @@
 // This file is only here for its proofs. The package's users can't import it.
 
-import ./analogy { Example, Settings, Similarity, VoterCount, decide }
+import ./analogy { Example, Settings, Similarity, VoterCount, assess, decide }
 import ./electorate { Poll }
 import ./outcome { Outcome, outcomes_agree }
 import ./question { Question, answers_agree }
@@ -109,4 +109,5 @@ fn use_symbol<T: Key + Copy + Owned>() {
   proof stricter_only_withdraws<T>([], [], Settings {}, Settings {}, none, none)
   _ = analogy.predict<T>([], [])
   _ = decide<T>([], [])
+  _ = assess<T>([])
 }
