@@ -2,12 +2,13 @@
 
 pub module
 
-part deciding, assessing, recommending, proofs/ballots, proofs/tally
+part deciding, assessing, recommending, proofs/ballots, proofs/sharing, proofs/tally
 
 import ./proportion { Cuttings, Puzzle, counts_balance, is_balanced, joined, rebuild, rebuilds }
 import ./reach { too_long }
 import ./search
 import ./electorate { Poll, Voter }
+import ./merit { are_all_settings, is_among_best, qualifies }
 import ./outcome { Ballot, Ballots, Outcome, are_fair, are_owed, has_vote_of, is_best }
 import ./question { Question, is_called_for }
 import ./ranking

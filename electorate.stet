@@ -116,9 +116,21 @@ pub fn choose<T: Equal + Copy + Owned>(
   voters
 }
 
+// Whether `first` has the first `wanted` of the voters, and any that are as close as the last.
+spec fn are_first(first: [Voter], voters: [Voter], wanted: Int) -> Bool {
+  first.size <= voters.size
+    and identical(first, voters[..first.size])
+    and every at, voter in voters {
+      (at >= first.size)
+        == (voters.get(wanted - 1) is some(last) and voter.distance > last.distance)
+    }
+}
+
 // Takes the voters that `choose` returned, and returns those that would vote if only `wanted` had
 // been asked for.
 pub fn first_voters(chosen: [Voter], wanted: VoterCount) -> [Voter] {
+  claim if are_in_order(chosen) { are_first(result, chosen, wanted) }
+
   last = chosen.get(wanted - 1) else return chosen
   chosen[..chosen.find_where(voter => voter.distance > last.distance) else chosen.size]
 }

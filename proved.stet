@@ -1,6 +1,6 @@
 // This file is only here for its proofs. The package's users can't import it.
 
-import ./analogy { Example, Settings, Similarity, VoterCount, assess, decide }
+import ./analogy { Example, Settings, Similarity, VoterCount, assess, decide, recommend }
 import ./electorate { Poll }
 import ./outcome { Outcome, outcomes_agree }
 import ./question { Question, answers_agree }
@@ -110,4 +110,5 @@ fn use_symbol<T: Key + Copy + Owned>() {
   _ = analogy.predict<T>([], [])
   _ = decide<T>([], [])
   _ = assess<T>([])
+  _ = recommend<T>([])
 }

@@ -11,6 +11,7 @@ const tried_similarities: List<Similarity> = [:edits, :ending, :beginning]
 const tried_voters: List<VoterCount> = [1, 3, most_voters]
 const tried_shares: List<Percentage> = [0, 70, 100]
 const tried_distances: List<Size?> = [none, 2, 1]
+const tried_settings: List<Settings> = combined_settings()
 
 // Assesses 81 settings, and returns all the best of those that qualify, in the order that they're
 // tried. It returns an empty list if none qualifies.
@@ -23,54 +24,132 @@ pub fn recommend<T: Key + Copy + Owned>(
   max_solutions: Size? = none,
   max_votes: Size? = none,
 ) -> List<Recommendation> {
-  tried = tried_settings()
-  var trials = tried.map(settings => Recommendation { settings, totals: Totals {} })
-  for input in different_inputs(examples) {
-    verdicts = verdicts_on(examples, input, tried, max_solutions, max_votes)
-    for at, verdict in verdicts { trials[at].totals.add(verdict) }
+  spec store = Trial<T> { examples, max_solutions, max_votes }
+  claim terminates
+  claim never panics except [too_long]
+  claim before too_long(_) { has_huge(examples) }
+
+  // It returns just the best of the 81 settings, in their order, with their true totals.
+  claim are_all_settings(tried_settings)
+  claim result.map(one => one.settings)
+    == tried_settings.filter(settings => is_among_best(store, settings, tried_settings, ceiling))
+  claim every one in result { store.has_totals(one.settings, one.totals) }
+  claim every settings in tried_settings { store.has_verdicts(inputs_of(examples), settings) }
+
+  // Nothing is recommended that gets none right, or too many wrong.
+  claim every one in result {
+    one.totals.right > 0
+      and one.totals.wrong * 100 <= ceiling * (one.totals.right + one.totals.wrong)
   }
 
-  best_of(trials, ceiling)
+  trials = try_each(examples, tried_settings, max_solutions, max_votes)
+  proof filters_settings(
+    trials,
+    settings => is_among_best(store, settings, tried_settings, ceiling),
+  )
+  best_of<T>(trials, ceiling, proof_only(store))
+}
+
+// Returns each of the settings with the totals that `assess` would give it.
+fn try_each<T: Key + Copy + Owned>(
+  examples: [Example<List<T>>],
+  tried: [Settings],
+  max_solutions: Size?,
+  max_votes: Size?,
+) -> List<Recommendation> {
+  spec store = Trial<T> { examples, max_solutions, max_votes }
+  proved require every settings in tried { settings.voters <= most_voters }
+  claim result.map(trial => trial.settings) == tried
+  claim every trial in result { store.has_totals(trial.settings, trial.totals) }
+
+  inputs = different_inputs(examples)
+  var trials = tried.map(settings => Recommendation { settings, totals: Totals {} })
+  for done, input in inputs {
+    invariant trials.size == tried.size and every at, trial in trials {
+      trial.settings == tried[at] and store.adds_up(inputs[..done], tried[at], trial.totals)
+    }
+
+    verdicts = verdicts_on(examples, input, tried, max_solutions, max_votes)
+    for at, verdict in verdicts {
+      invariant trials.size == tried.size and every i, trial in trials {
+        trial.settings == tried[i]
+          and store.adds_up(inputs[..if i < at { done + 1 } else { done }], tried[i], trial.totals)
+      }
+
+      trials[at].totals.add(verdict)
+    }
+  }
+
+  trials
 }
 
 // Returns the verdict that `assess` would give one input, under each of the settings. Neighbors in
 // the list mostly have the same voters, so they share the search for those, and their vote.
 fn verdicts_on<T: Key + Copy + Owned>(
   examples: [Example<List<T>>],
-  input: [T],
+  input: List<T>,
   tried: [Settings],
   max_solutions: Size?,
   max_votes: Size?,
 ) -> List<Verdict> {
+  spec store = Trial<T> { examples, max_solutions, max_votes }
+  proved require every settings in tried { settings.voters <= most_voters }
+  claim result.size == tried.size
+  claim every at, verdict in result { store.gives_only(input, tried[at], verdict) }
+
   (others, stored) = (without(examples, input), stored_outputs(examples, input))
 
   var verdicts = List<Verdict>(), shortlist = List<Voter>()
   var prediction = Prediction<T> { voter_count: 0, is_over_limit: false, candidates: [] }
   for at, settings in tried {
-    spec poll = Poll<T> {
-      examples: others,
-      input,
-      wanted: settings.voters,
-      similarity: settings.similarity,
+    invariant verdicts.size == at
+    invariant every i, verdict in verdicts { store.gives_only(input, tried[i], verdict) }
+    invariant if at > 0 {
+      is_kept_for(store.question(input, tried[at - 1]), shortlist, prediction)
     }
 
+    spec asked = store.question(input, settings)
     is_new = at == 0 or settings.similarity != tried[at - 1].similarity
     if is_new {
       shortlist = electorate.choose(others, input, most_voters, settings.similarity)
     }
 
     chosen = electorate.first_voters(shortlist, settings.voters)
+    proof Poll { ..asked.poll(), wanted: most_voters }.has_first_voters(
+      shortlist, settings.voters, chosen,
+    )
     if is_new or chosen.size != prediction.voter_count {
-      prediction = predict_by(others, input, chosen, max_solutions, max_votes, proof_only(poll))
+      prediction =
+        predict_by(others, input, chosen, max_solutions, max_votes, proof_only(asked.poll()))
+    } else {
+      proof prediction_is_shared(prediction, store.question(input, tried[at - 1]), asked, chosen)
     }
 
-    verdicts.push(verdict_on(prediction.answer(settings), stored))
+    answer = prediction.answer(settings)
+    proof store.gives_one_verdict(input, settings, Decision {
+      answer,
+      candidates: prediction.candidates,
+    })
+
+    verdicts.push(verdict_on(answer, stored))
   }
 
   verdicts
 }
 
-fn tried_settings() -> List<Settings> {
+// Whether the shortlist has the most voters, and the prediction is by those of them that are asked.
+spec fn is_kept_for<T: Key + Copy + Owned>(
+  asked: Question<T>,
+  shortlist: [Voter],
+  prediction: Prediction<T>,
+) -> Bool {
+  Poll { ..asked.poll(), wanted: most_voters }.has_voters(shortlist)
+    and prediction.voter_count <= shortlist.size
+    and asked.poll().has_voters(shortlist[..prediction.voter_count])
+    and prediction.is_for(asked.poll(), asked.max_solutions, asked.max_votes)
+}
+
+fn combined_settings() -> List<Settings> {
   var tried = List<Settings>()
   for similarity in tried_similarities {
     for voters in tried_voters {
@@ -85,14 +164,49 @@ fn tried_settings() -> List<Settings> {
   tried
 }
 
-fn best_of(trials: [Recommendation], ceiling: Percentage) -> List<Recommendation> {
+fn best_of<T: Key + Copy + Owned>(
+  trials: [Recommendation],
+  ceiling: Percentage,
+  store: ProofOnly<Trial<T>>,
+) -> List<Recommendation> {
+  spec rivals = trials.map(trial => trial.settings)
+  proved require every trial in trials { store.has_totals(trial.settings, trial.totals) }
+  claim result == trials.filter(trial => is_among_best(store, trial.settings, rivals, ceiling))
+  claim every one in result { trials.has(one) and qualifies(store, one.settings, ceiling) }
+
   qualified = trials.filter(trial => trial.totals.qualify(ceiling))
+  prove every trial in trials {
+    trial.totals.qualify(ceiling) == qualifies(store, trial.settings, ceiling)
+  }
+
+  prove if qualified.is_empty() {
+    every settings in rivals { not qualifies(store, settings, ceiling) }
+  }
+
   best = qualified.min_by(trial => trial.totals.standing()) else return []
-  qualified.filter(trial => trial.totals.standing() == best.totals.standing())
+  prove every trial in trials {
+    is_among_best(store, trial.settings, rivals, ceiling)
+      == (trial.totals.qualify(ceiling) and trial.totals.standing() == best.totals.standing())
+  } by {
+    prove rivals.has(best.settings) and qualifies(store, best.settings, ceiling)
+    prove every rival in trials {
+      not rival.totals.qualify(ceiling)
+        or not merit.does_better(store, rival.settings, best.settings)
+    }
+  }
+
+  proof filter_same(
+    trials,
+    trial => is_among_best(store, trial.settings, rivals, ceiling),
+    trial => trial.totals.qualify(ceiling) and trial.totals.standing() == best.totals.standing(),
+  )
+  trials.filter(
+    trial => trial.totals.qualify(ceiling) and trial.totals.standing() == best.totals.standing()
+  )
 }
 
 fn Totals.qualify(self, ceiling: Percentage) -> Bool {
-  @right > 0 and @wrong * 100 <= ceiling * (@right + @wrong)
+  @right > 0 and @wrong * (100 - ceiling) <= @right * ceiling
 }
 
 // A key that sorts better totals first.
@@ -105,5 +219,10 @@ pub fn recommend_text(
   max_solutions: Size? = none,
   max_votes: Size? = none,
 ) -> List<Recommendation> {
+  claim terminates
+  claim never panics except [too_long]
+  claim before too_long(_) { has_huge_text(examples) }
+  claim result == recommend(as_chars(examples), ceiling, max_solutions, max_votes)
+
   recommend(as_chars(examples), ceiling, max_solutions, max_votes)
 }

@@ -86,13 +86,19 @@ pub spec fn Trial.adds_up<T: Equal + Copy + Owned>(
     and totals.wrong == inputs.count(input => @gives(input, settings, :wrong))
     and totals.declined == inputs.count(input => @gives(input, settings, :declined))
     and totals.right + totals.wrong + totals.declined == inputs.size
-    and every input in inputs { @has_verdict(input, settings) }
+    and @has_verdicts(inputs, settings)
 }
 
-spec fn Trial.has_verdict<T: Equal + Copy + Owned>(self, input: [T], settings: Settings) -> Bool {
-  @gives(input, settings, :right)
-    or @gives(input, settings, :wrong)
-    or @gives(input, settings, :declined)
+pub spec fn Trial.has_verdicts<T: Equal + Copy + Owned>(
+  self,
+  inputs: [List<T>],
+  settings: Settings,
+) -> Bool {
+  every input in inputs {
+    @gives(input, settings, :right)
+      or @gives(input, settings, :wrong)
+      or @gives(input, settings, :declined)
+  }
 }
 
 pub spec fn Trial.has_totals<T: Equal + Copy + Owned>(

@@ -69,3 +69,75 @@ pub proof fn Poll.counts_voters<T: Equal + Copy + Owned>(self, voters: [Voter]) 
   pigeonhole(voters, voter => Int(voter.example), allowed)
   pigeonhole(allowed, at => at, listed)
 }
+
+// If too few examples are closer than some distance to fill the places, they all vote.
+proof fn closer_are_voters<T: Equal + Copy + Owned>(poll: Poll<T>, voters: [Voter], voter: Voter) {
+  spec distance = voter.distance
+
+  require poll.has_voters(voters), not poll.is_stored(), voters.has(voter)
+
+  claim poll.count_closer(distance) == voters.count(other => other.distance < distance)
+
+  prove poll.count_closer(distance) < poll.wanted
+  fitting = range_list(0, poll.examples.size)
+    .filter(at => poll.fits(poll.examples[at]) and poll.distance(poll.examples[at]) < distance)
+  closer = voters.filter(other => other.distance < distance)
+  listed = closer.map(other => Int(other.example))
+  prove every other in closer { fitting.has(other.example) } by {
+    prove poll.is_at_true_distance(other) and poll.may_vote(poll.examples[other.example])
+    prove range_list(0, poll.examples.size)[other.example] == other.example
+  }
+
+  prove every at in fitting { listed.has(at) } by {
+    prove poll.count_closer(poll.distance(poll.examples[at])) <= poll.count_closer(distance)
+    prove poll.may_vote(poll.examples[at])
+    prove any other in voters { other.example == at and other.distance < distance }
+  }
+
+  prove closer.all_distinct(other => Int(other.example))
+  pigeonhole(closer, other => Int(other.example), fitting)
+  pigeonhole(fitting, at => at, listed)
+}
+
+// A voter keeps its place unless it's farther than the one in the last place.
+proof fn keeps_place(voters: [Voter], wanted: Int, distance: Size) {
+  require are_in_order(voters), wanted >= 1
+  claim (voters.count(other => other.distance < distance) < wanted)
+    == (voters.size < wanted or distance <= voters[wanted - 1].distance)
+
+  if voters.size >= wanted {
+    if distance <= voters[wanted - 1].distance {
+      prove voters[wanted - 1..].count(other => other.distance < distance) == 0
+    } else {
+      prove voters[..wanted].count(other => other.distance < distance) == wanted
+    }
+  }
+}
+
+// The voters for a smaller number are the first of those for a larger one.
+pub proof fn Poll.has_first_voters<T: Equal + Copy + Owned>(
+  self,
+  chosen: [Voter],
+  wanted: VoterCount,
+  first: [Voter],
+) {
+  spec fewer = Poll { ..self, wanted }
+
+  require @has_voters(chosen), wanted <= @wanted, are_first(first, chosen, wanted)
+
+  claim fewer.has_voters(first)
+
+  prove every at, voter in chosen {
+    fewer.may_vote(@examples[voter.example]) == (at < first.size)
+  } by {
+    prove @is_at_true_distance(voter) and @may_vote(@examples[voter.example])
+    if @is_stored() {
+      prove every other in chosen { other.distance == 0 }
+    } else {
+      closer_are_voters(self, chosen, voter)
+      keeps_place(chosen, wanted, voter.distance)
+    }
+  }
+
+  prove every example in @examples { not fewer.may_vote(example) or @may_vote(example) }
+}

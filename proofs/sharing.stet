@@ -1,0 +1,46 @@
+// Why settings that have the same voters can share a prediction.
+
+part of analogy
+
+proof fn prediction_is_shared<T: Key + Copy + Owned>(
+  prediction: Prediction<T>,
+  earlier: Question<T>,
+  asked: Question<T>,
+  chosen: [Voter],
+) {
+  spec (old_poll, poll) = (earlier.poll(), asked.poll())
+
+  require identical(asked, Question { ..earlier, settings: asked.settings })
+  require asked.settings.similarity == earlier.settings.similarity
+  require old_poll.has_voters(chosen), poll.has_voters(chosen)
+  require prediction.is_for(old_poll, asked.max_solutions, asked.max_votes)
+
+  claim prediction.is_for(poll, asked.max_solutions, asked.max_votes)
+
+  prove every example in poll.examples { old_poll.may_vote(example) == poll.may_vote(example) }
+  prove old_poll.count_voters() == poll.count_voters()
+  prove every ballot: Ballot<T> {
+    outcome.is_owed(old_poll, ballot) == outcome.is_owed(poll, ballot)
+  }
+
+  prove outcome.passes_max_solutions(old_poll, asked.max_solutions)
+    == outcome.passes_max_solutions(poll, asked.max_solutions)
+  prove every many: Ballots<T> { are_owed(old_poll, many.all) == are_owed(poll, many.all) }
+  prove outcome.passes_max_votes(old_poll, asked.max_votes)
+    == outcome.passes_max_votes(poll, asked.max_votes)
+  if not prediction.is_over_limit {
+    prove every candidate in prediction.candidates {
+      are_fair(poll, candidate.votes, candidate.output)
+    }
+
+    prove outcome.has_true_votes(poll, prediction.candidates)
+    prove outcome.has_every_output(poll, prediction.candidates)
+  }
+}
+
+proof fn filters_settings(trials: [Recommendation], keep: fn(Settings) -> Bool) {
+  claim trials.filter(trial => keep(trial.settings)).map(trial => trial.settings)
+    == trials.map(trial => trial.settings).filter(keep)
+
+  if trials.size > 0 { filters_settings(trials[..trials.size - 1], keep) }
+}
