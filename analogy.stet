@@ -8,7 +8,7 @@ import ./proportion { Cuttings, Puzzle, counts_balance, is_balanced, joined, reb
 import ./reach { too_long }
 import ./search
 import ./electorate { Poll, Voter }
-import ./merit { are_all_settings, is_among_best, qualifies }
+import ./merit { are_all_settings, are_the_best, is_among_best, qualifies }
 import ./outcome { Ballot, Ballots, Outcome, are_fair, are_owed, has_vote_of, is_best }
 import ./question { Question, is_called_for }
 import ./ranking

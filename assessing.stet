@@ -209,15 +209,20 @@ pub fn assess_text(
   claim terminates
   claim never panics except [too_long]
   claim before too_long(_) { has_huge_text(examples) }
-  claim result.totals == of_chars.totals
-  claim result.entries.size == of_chars.entries.size and every at, entry in result.entries {
-    spells(entry.input, of_chars.entries[at].input)
-      and entry.verdict == of_chars.entries[at].verdict
-      and spells_decision(entry.decision, of_chars.entries[at].decision)
+  claim if of_chars returns expected {
+    result.totals == expected.totals
+      and result.entries.size == expected.entries.size
+      and every at, entry in result.entries { spells_entry(entry, expected.entries[at]) }
   }
 
   assessment = assess(as_chars(examples), settings, max_solutions, max_votes)
   Assessment { totals: assessment.totals, entries: assessment.entries.map(text_entry) }
+}
+
+spec fn spells_entry(text: Entry<Text>, entry: Entry<List<Char>>) -> Bool {
+  spells(text.input, entry.input)
+    and text.verdict == entry.verdict
+    and spells_decision(text.decision, entry.decision)
 }
 
 fn text_entry(entry: Entry<List<Char>>) -> Entry<Text> {

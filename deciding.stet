@@ -144,7 +144,7 @@ pub fn decide_text(
   claim terminates
   claim never panics except [too_long]
   claim before too_long(_) { has_huge_text(examples) or is_huge(utf8_chars(input)) }
-  claim spells_decision(result, of_chars)
+  claim if of_chars returns expected { spells_decision(result, expected) }
 
   text_decision(decide(as_chars(examples), input.char_list(), settings, max_solutions, max_votes))
 }

@@ -1,7 +1,9 @@
 // For proofs only. Says exactly which settings are recommended.
 
-import ./analogy { Percentage, Recommendation, Settings, Verdict }
-import ./trial { Trial, inputs_of }
+part proofs/best
+
+import ./analogy { Percentage, Recommendation, Settings }
+import ./trial { Trial, inputs_of, same_totals, totals_agree }
 
 // The 81 settings, in order. A place in that order is a number of four digits in base 3.
 pub spec fn are_all_settings(list: [Settings]) -> Bool {
@@ -23,20 +25,12 @@ spec fn is_nth(settings: Settings, n: Int) -> Bool {
     }
 }
 
-pub spec fn total<T: Equal + Copy + Owned>(
-  store: Trial<T>,
-  settings: Settings,
-  verdict: Verdict,
-) -> Int {
-  inputs_of(store.examples).count(input => store.gives(input, settings, verdict))
-}
-
 pub spec fn qualifies<T: Equal + Copy + Owned>(
   store: Trial<T>,
   settings: Settings,
   ceiling: Int,
 ) -> Bool {
-  (right, wrong) = (total(store, settings, :right), total(store, settings, :wrong))
+  (right, wrong) = (store.total(settings, :right), store.total(settings, :wrong))
   right >= 1 and wrong * 100 <= ceiling * (right + wrong)
 }
 
@@ -46,8 +40,8 @@ pub spec fn does_better<T: Equal + Copy + Owned>(
   one: Settings,
   other: Settings,
 ) -> Bool {
-  gain = total(store, one, :right) - total(store, other, :right)
-  gain > 0 or (gain == 0 and total(store, one, :wrong) < total(store, other, :wrong))
+  gain = store.total(one, :right) - store.total(other, :right)
+  gain > 0 or (gain == 0 and store.total(one, :wrong) < store.total(other, :wrong))
 }
 
 pub spec fn is_among_best<T: Equal + Copy + Owned>(
@@ -59,4 +53,17 @@ pub spec fn is_among_best<T: Equal + Copy + Owned>(
   qualifies(store, settings, ceiling) and every rival in rivals {
     not (qualifies(store, rival, ceiling) and does_better(store, rival, settings))
   }
+}
+
+// Whether these are just the best of the tried settings, in their order, with their true totals.
+pub spec fn are_the_best<T: Equal + Copy + Owned>(
+  store: Trial<T>,
+  best: [Recommendation],
+  tried: [Settings],
+  ceiling: Int,
+) -> Bool {
+  best.map(one => one.settings)
+      == tried.filter(settings => is_among_best(store, settings, tried, ceiling))
+    and (every one in best { store.has_totals(one.settings, one.totals) })
+    and every settings in tried { store.has_verdicts(inputs_of(store.examples), settings) }
 }

@@ -1,9 +1,13 @@
 // This file is only here for its proofs. The package's users can't import it.
 
-import ./analogy { Example, Settings, Similarity, VoterCount, assess, decide, recommend }
+import ./analogy {
+  Example, Percentage, Settings, Similarity, VoterCount, assess, decide, recommend, tried_settings,
+}
 import ./electorate { Poll }
+import ./merit { best_agree }
 import ./outcome { Outcome, outcomes_agree }
 import ./question { Question, answers_agree }
+import ./trial { Trial, same_totals }
 
 // The order of the examples changes no candidate, count of votes or rank. Since the two lists can
 // trade places, it adds no candidate either.
@@ -65,6 +69,64 @@ pub proof fn order_changes_no_answer<T: Key + Copy + Owned>(
   }
 }
 
+// Nor a total.
+pub proof fn order_changes_no_total<T: Key + Copy + Owned>(
+  examples: [Example<List<T>>],
+  shuffled: [Example<List<T>>],
+  settings: Settings,
+  max_solutions: Size?,
+  max_votes: Size?,
+) {
+  require is_permutation(examples, shuffled)
+  claim if assess(examples, settings, max_solutions, max_votes) returns ours
+      and assess(shuffled, settings, max_solutions, max_votes) returns theirs {
+    ours.totals == theirs.totals
+  }
+
+  store = Trial<T> { examples, max_solutions, max_votes }
+  if assess(examples, settings, max_solutions, max_votes) returns ours
+      and assess(shuffled, settings, max_solutions, max_votes) returns theirs {
+    same_totals(store, Trial { ..store, examples: shuffled }, settings, ours.totals, theirs.totals)
+  }
+}
+
+// Nor a recommendation.
+pub proof fn order_changes_no_recommendation<T: Key + Copy + Owned>(
+  examples: [Example<List<T>>],
+  shuffled: [Example<List<T>>],
+  ceiling: Percentage,
+  max_solutions: Size?,
+  max_votes: Size?,
+) {
+  require is_permutation(examples, shuffled)
+  claim if recommend(examples, ceiling, max_solutions, max_votes) returns ours
+      and recommend(shuffled, ceiling, max_solutions, max_votes) returns theirs {
+    ours == theirs
+  }
+
+  store = Trial<T> { examples, max_solutions, max_votes }
+  if recommend(examples, ceiling, max_solutions, max_votes) returns ours
+      and recommend(shuffled, ceiling, max_solutions, max_votes) returns theirs {
+    best_agree(store, Trial { ..store, examples: shuffled }, tried_settings, ceiling, ours, theirs)
+  }
+}
+
+// A recommendation's totals are those that assessing its settings gives.
+pub proof fn recommended_totals_are_assessed<T: Key + Copy + Owned>(
+  examples: [Example<List<T>>],
+  ceiling: Percentage,
+  max_solutions: Size?,
+  max_votes: Size?,
+) {
+  claim if recommend(examples, ceiling, max_solutions, max_votes) returns best {
+    every one in best {
+      if assess(examples, one.settings, max_solutions, max_votes) returns assessment {
+        assessment.totals == one.totals
+      }
+    }
+  }
+}
+
 // A higher least share or a smaller greatest distance can only withdraw an answer. Whatever they
 // accept is accepted without them too.
 pub proof fn stricter_only_withdraws<T: Key + Copy + Owned>(
@@ -106,6 +168,9 @@ fn use_symbol<T: Key + Copy + Owned>() {
   // Nothing needs these steps, but they have the laws above proved for T too.
   proof order_changes_nothing<T>([], [], [], 1, :edits, none, none)
   proof order_changes_no_answer<T>([], [], [], Settings {}, none, none)
+  proof order_changes_no_total<T>([], [], Settings {}, none, none)
+  proof order_changes_no_recommendation<T>([], [], 100, none, none)
+  proof recommended_totals_are_assessed<T>([], 100, none, none)
   proof stricter_only_withdraws<T>([], [], Settings {}, Settings {}, none, none)
   _ = analogy.predict<T>([], [])
   _ = decide<T>([], [])

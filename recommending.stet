@@ -11,7 +11,7 @@ const tried_similarities: List<Similarity> = [:edits, :ending, :beginning]
 const tried_voters: List<VoterCount> = [1, 3, most_voters]
 const tried_shares: List<Percentage> = [0, 70, 100]
 const tried_distances: List<Size?> = [none, 2, 1]
-const tried_settings: List<Settings> = combined_settings()
+internal const tried_settings: List<Settings> = combined_settings()
 
 // Assesses 81 settings, and returns all the best of those that qualify, in the order that they're
 // tried. It returns an empty list if none qualifies.
@@ -30,11 +30,7 @@ pub fn recommend<T: Key + Copy + Owned>(
   claim before too_long(_) { has_huge(examples) }
 
   // It returns just the best of the 81 settings, in their order, with their true totals.
-  claim are_all_settings(tried_settings)
-  claim result.map(one => one.settings)
-    == tried_settings.filter(settings => is_among_best(store, settings, tried_settings, ceiling))
-  claim every one in result { store.has_totals(one.settings, one.totals) }
-  claim every settings in tried_settings { store.has_verdicts(inputs_of(examples), settings) }
+  claim are_all_settings(tried_settings) and are_the_best(store, result, tried_settings, ceiling)
 
   // Nothing is recommended that gets none right, or too many wrong.
   claim every one in result {
@@ -219,10 +215,11 @@ pub fn recommend_text(
   max_solutions: Size? = none,
   max_votes: Size? = none,
 ) -> List<Recommendation> {
+  spec of_chars = recommend(as_chars(examples), ceiling, max_solutions, max_votes)
   claim terminates
   claim never panics except [too_long]
   claim before too_long(_) { has_huge_text(examples) }
-  claim result == recommend(as_chars(examples), ceiling, max_solutions, max_votes)
+  claim if of_chars returns expected { result == expected }
 
   recommend(as_chars(examples), ceiling, max_solutions, max_votes)
 }

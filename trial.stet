@@ -75,6 +75,14 @@ pub spec fn Trial.gives_only<T: Equal + Copy + Owned>(
     and @gives(input, settings, :declined) == (verdict is :declined)
 }
 
+pub spec fn Trial.total<T: Equal + Copy + Owned>(
+  self,
+  settings: Settings,
+  verdict: Verdict,
+) -> Int {
+  inputs_of(@examples).count(input => @gives(input, settings, verdict))
+}
+
 // Whether these are the totals of some of the inputs, each of which has a verdict.
 pub spec fn Trial.adds_up<T: Equal + Copy + Owned>(
   self,
