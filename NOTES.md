@@ -1,7 +1,7 @@
 # Notes
 
 ## Open questions about the spec
-None.
+- **Do the 15 seconds for 2,000 ten-letter words cover outputs that tie in many ways?** Here they don't. Recommending takes about 5 s for words with endings or prefixes, but 50 s if every output gets two dashes, since each voter then has 66 solutions and ties are never cut short. A caller can pass `max_solutions`. The alternative is a new search that counts ties without listing them, with new proofs.
 
 ## Rules that must always hold
 1. For every symbol, its count in the first and fourth sequences equals its count in the second and third.
@@ -31,3 +31,4 @@ None.
 - A share or a distance that's exactly at its setting is accepted, and settings that are exactly at the ceiling qualify. Nothing is rounded.
 - An input that's stored several times is assessed once, and is right if it gets any of its outputs.
 - In recommending, a limit applies to each prediction separately, so an input can be over it with 5 voters and accepted with 1.
+- A least share or a ceiling outside 0 to 100 is the caller's mistake, as 0 voters is, and its type refuses it. `Percentage.of` checks a number that comes from outside.

@@ -1,5 +1,5 @@
 # analogy
-A Stet package that solves puzzles of the form "walk is to walked as talk is to what?", over any symbols, and predicts new forms from the closest stored examples.
+A Stet package that solves puzzles of the form "walk is to walked as talk is to what?", over any symbols, and predicts new forms from the closest stored examples. It can decline a doubtful prediction, and find the settings that suit your examples.
 
 Add it to your project with `stet add PATH_TO_THIS_FOLDER local/analogy`. demo/main.stet is a program that uses it.
 
@@ -29,7 +29,7 @@ fn main() {
 }
 ```
 
-`solve` and `predict` take lists of symbols. `solve_text` and `predict_text` take texts, where each Unicode code point is a symbol, and neither case nor accents are normalized.
+`solve`, `predict`, `decide`, `assess` and `recommend` take lists of symbols. Each has a twin for texts, such as `solve_text`, where each Unicode code point is a symbol, and neither case nor accents are normalized. So a combining accent is its own symbol, and an answer can move it to another letter. To avoid that, normalize your texts, or pass lists of whole letters.
 
 ## Solving
 Four sequences are in proportion if they can be cut into aligned pieces, each of one of two kinds. A piece may be empty in some of the sequences. `piece.part(:third)` returns what it holds of the third, and so on.
@@ -58,6 +58,71 @@ It returns every `Candidate { output, rank, votes }`, best first, or an empty li
 | `max_solutions` | no limit | As above, for each example that votes. |
 | `max_votes` | no limit | Fails with `TooManyVotes` if the candidates would have more votes than this in all. Every example can tie and vote, so this is what limits the answer's size. |
 
+## From a store to a decision
+A bad guess looks just like a good one. So let `recommend` find the settings that suit your store, and pass them to `decide`, which declines what's doubtful.
+
+```stet
+pairs = [
+  ("carry", "carried"),
+  ("try", "tried"),
+  ("play", "played"),
+  ("stop", "stopped"),
+  ("shop", "shopped"),
+]
+verbs = pairs.map(((input, output)) => Example<Text> { input, output })
+
+// At most 10% of the accepted answers may be wrong.
+[best, ..] = analogy.recommend_text(verbs, ceiling: 10, max_votes: 100_000) else {
+  Console.print("no settings are good enough")
+  return
+}
+
+// It chose the ending, 1 voter and a greatest distance of 2.
+Console.print("{best.totals.right} right, {best.totals.wrong} wrong")  // 3 right, 0 wrong
+
+for verb in ["hop", "jump"] {
+  match analogy.decide_text(verbs, verb, best.settings, max_votes: 100_000).answer {
+    :accepted(past) => Console.print("{verb}: {past}")           // hop: hopped
+    :declined(reason) => Console.print("{verb}: {reason.name}")  // jump: too_far
+  }
+}
+```
+
+**New inputs may do worse than the totals suggest.** The settings were picked because they did best on this very store, which can be luck, above all in a small one. New inputs may also be less like the stored ones than those are like each other. So the ceiling is no promise about them: the settings above got none wrong, and yet accept "toied" for "toy".
+
+`decide`, `assess` and `recommend` all take `max_solutions` and `max_votes`, which apply to each prediction separately. Passing one declines that input, and doesn't fail the call.
+
+### Deciding
+`decide(examples, input, settings)` predicts as `predict` does, and returns a `Decision { answer, candidates }`. The answer is `:accepted(output)`, which is the only candidate of rank 1, or `:declined(reason)`. The candidates are all those of the prediction, or none if it was over a limit.
+
+| Field of `Settings` | Default | What it does |
+|-|-|-|
+| `similarity`, `voters` | `:edits`, 3 | As in predicting. |
+| `least_share` | 0 | The percentage of the examples that voted, from 0 to 100, that must back the leader. A voter that backs several candidates counts once. It's never rounded, so two of three is enough for 66 and not for 67. |
+| `greatest_distance` | none | How far away the leader's closest vote may be. |
+
+The reason is the first of these that applies:
+1. `:over_limit`: the prediction passes `max_solutions` or `max_votes`.
+2. `:nothing_fits`: there's no candidate.
+3. `:tied`: several candidates have rank 1.
+4. `:too_far`: the leader's closest vote is beyond `greatest_distance`.
+5. `:too_little_agreement`: its share is below `least_share`.
+
+### Assessing
+`assess(examples, settings)` takes each different stored input, hides every example that has it, and decides from the rest. It returns an `Assessment { totals, entries }`, with an `Entry { input, verdict, decision }` for each input, in order of first appearance. The verdict is `:right` if the accepted output is any of those stored for the input, `:wrong` if it's another, and otherwise `:declined`. `Totals { right, wrong, declined }` counts them. Votes give positions in your whole list.
+
+### Recommending
+`recommend(examples, ceiling)` assesses 81 settings, in this order, with the last varying fastest.
+
+| Field | Values |
+|-|-|
+| `similarity` | `:edits`, `:ending`, `:beginning` |
+| `voters` | 1, 3, 5 |
+| `least_share` | 0, 70, 100 |
+| `greatest_distance` | none, 2, 1 |
+
+Settings qualify if they get at least one right, and at most `ceiling` percent of their accepted answers are wrong, without rounding. The ceiling is from 0 to 100, and 100 by default. The best have the most right, and then the fewest wrong. It returns a `Recommendation { settings, totals }` for each of the best, in the order above, or an empty list if none qualifies.
+
 ## Size
 The package suits short sequences, such as words, codes and names. Its memory grows with the square of their length times the number of pieces, and usually so does its time. Each solution adds to both, and ties can be very many: four dashes go among 32 unrelated symbols in 58,905 ways. Where the sequences share a long run, such as padding, the time for each solution can grow with the cube of the length.
 
@@ -69,7 +134,18 @@ The package suits short sequences, such as words, codes and names. Its memory gr
 | One solution, in a run of 250 zeros | 0.3 s, or 45 s with 1,000 zeros |
 | Such a run with ties as well, and `max_solutions: 1000` | 5 s with 80 zeros, and 2 minutes with 240 |
 
-For input that you don't control, limit the length, and set `max_solutions` to solve or `max_votes` to predict. **Those options limit the answer's size, and not the time.** So unless the sequences are as short as words, also give the call limits of its own. It fails with a `tasks.StopReport` if it passes one.
+Deciding takes as long as predicting. Assessing and recommending compare every input with every example, so their time grows with the square of the store, and with the number of votes. These were measured with `stet build` on a machine that takes about twice as long for the table above. `stet run` doesn't optimize, and takes over twice as long.
+
+| For 2,000 random ten-letter words | Assessing | Recommending |
+|-|-|-|
+| Each gets "ed" | 1 to 2 s | 4 to 7 s |
+| The outputs are unrelated, so little fits | 1 s | 2 s |
+| Each gets a dash in the middle, so a voter has up to 11 solutions | 2 to 3 s | 11 to 12 s |
+| Each gets two dashes, so a voter has up to 66 | 8 s | 50 s, or 1 s with `max_solutions: 10` |
+
+An assessment keeps every entry's votes, which took 1.8 GB in that last row. `max_votes` limits each entry, and not their sum.
+
+For input that you don't control, limit the length, and set `max_solutions` to solve or `max_votes` for the other calls. **Those options limit the answer's size, and not the time.** So unless the sequences are as short as words, also give the call limits of its own. It fails with a `tasks.StopReport` if it passes one.
 
 ```stet
 limits = tasks.Limits { cpu: :total(1s), memory: 256 << 20 }
@@ -77,7 +153,7 @@ solutions = tasks.isolated(limits: limits, () => analogy.solve_text(a, b, c, max
 ```
 
 ## What's proved
-These hold for every input, of any length, and for stores of any size. The claims are at the top of each function in analogy.stet, apart from the one on order, which is in proved.stet.
+These hold for every input, of any length, and for stores of any size. The claims are at the top of each function in analogy.stet, deciding.stet, assessing.stet and recommending.stet, apart from those that compare calls, which are in proved.stet.
 
 Of `solve`:
 - Every solution's pieces rebuild all four sequences, so no answer is invented. For every symbol, its count in the first and fourth sequences equals its count in the second and third.
@@ -94,22 +170,37 @@ Of `predict`:
 - The order of the examples changes no candidate, count of votes or rank.
 - It fails exactly when an example that votes has more best solutions than `max_solutions`, or there would be more votes in all than `max_votes`. The failure names a limit that was passed.
 
-Of `solve_text` and `predict_text`:
-- They give just what `solve` and `predict` give for the texts' code points, in every field, and fail just when those do.
+Of `decide`:
+- Its candidates are just those of `predict`. It declines as over a limit, with no candidates, exactly when `predict` would fail.
+- Otherwise it gives the first reason that applies, and accepts if none does. What it accepts is the only candidate of rank 1.
+- A higher least share or a smaller greatest distance can withdraw an answer, but never changes it or accepts one that was declined.
+- The order of the examples changes no accepted output or reason, and so not whether a prediction passes a limit either.
 
-Of all four:
+Of `assess`:
+- There's one entry for each different input, in order of first appearance.
+- An entry's decision is just what `decide` gives without that input's examples, except that each vote gives its example's position in the whole list. So an input's own examples never vote on it.
+- Each verdict is as "Assessing" describes, and the totals count them. The order of the examples changes no total.
+
+Of `recommend`:
+- It returns exactly the best of the 81 settings that qualify, in their order, each with the totals that `assess` gives it.
+- The order of the examples changes nothing in its answer.
+
+Of the five calls for texts:
+- They give just what the calls for lists give for the texts' code points, in every field, and fail just when those do.
+
+Of all ten:
 - Every call ends. None panics, unless a sequence has over 16 million symbols and is too long for the tables.
 
 ### Where the proofs stop
 - They're checked with five kinds of symbol: Char, u8, Int, Text and a record of a Text and an Int. The same code runs for any other kind, but nothing here proves it. For those, it's still checked on every call that the pieces rebuild the sequences.
 - They say nothing of time or memory. A call can run out of either, as "Size" explains.
-- They rest on definitions that are written apart from the code, and that a reviewer should read: a proportion in proportion.stet, the distances in similarity.stet, who votes in electorate.stet and outcome.stet, and what's better in ranking.stet. walk.stet and proofs/ only hold the reasoning.
+- They rest on definitions that are written apart from the code, and that a reviewer should read: a proportion in proportion.stet, the distances in similarity.stet, who votes in electorate.stet and outcome.stet, what's better in ranking.stet, the reasons in question.stet, verdicts and totals in trial.stet, and the best settings in merit.stet. walk.stet and proofs/ only hold the reasoning.
 
 ## What's only tested
-- The options' defaults.
+- The defaults of the options and the settings.
+- That recommending for 2,000 ten-letter words takes under 15 seconds. test/speed.sh checks that for the first two of those stores under "Size".
 - Which of a solution's shortest cuttings is returned, such as that walk to walked reads as adding "ed".
 - That a limit stops the search early, before it holds all the ties.
-- That the order of the examples doesn't change whether a prediction passes a limit.
 - The wording of the failures, and `piece.part` on texts.
 
-The tests also check the definitions, by comparing the package with slow models that share no code with it. They cover every triple of up to three symbols from two, generated words of up to 24 symbols, and stores of up to 100 examples. test/large.stet runs the sizes under "Size" that take about a second or less, and stops the slowest as shown there.
+The tests also check the definitions, by comparing the package with slow models that share no code with it. They cover every triple of up to three symbols from two, generated words of up to 24 symbols, and stores of up to 100 examples. test/large.stet runs the sizes in the first table under "Size" that take about a second or less, and stops the slowest as shown there.

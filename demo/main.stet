@@ -1,4 +1,4 @@
-// Solves a few puzzles, and then predicts past tenses from examples.
+// Solves a few puzzles, predicts past tenses from examples, and then declines a doubtful one.
 import analogy { Example, Piece, Term }
 
 // Prints the four sequences above each other, with their pieces lined up.
@@ -28,6 +28,31 @@ fn print_past_tense(verbs: [Example<Text>], verb: Str) {
   }
 }
 
+// This is the example under "From a store to a decision" in README.md.
+fn print_decisions() {
+  pairs = [
+    ("carry", "carried"),
+    ("try", "tried"),
+    ("play", "played"),
+    ("stop", "stopped"),
+    ("shop", "shopped"),
+  ]
+  verbs = pairs.map(((input, output)) => Example<Text> { input, output })
+
+  [best, ..] = analogy.recommend_text(verbs, ceiling: 10, max_votes: 100_000) else {
+    Console.print("no settings are good enough")
+    return
+  }
+
+  Console.print("{best.totals.right} right, {best.totals.wrong} wrong")
+  for verb in ["hop", "jump", "toy"] {
+    match analogy.decide_text(verbs, verb, best.settings, max_votes: 100_000).answer {
+      :accepted(past) => Console.print("{verb}: {past}")
+      :declined(reason) => Console.print("{verb}: {reason.name}")
+    }
+  }
+}
+
 fn main() {
   print_puzzle("walk", "walked", "talk")
   print_puzzle("IMG_0042.raw", "thumb_0042.jpg", "IMG_7310.raw")
@@ -44,4 +69,6 @@ fn main() {
   ]
   verbs = pairs.map(((input, output)) => Example<Text> { input, output })
   for verb in ["carry", "ring", "go"] { print_past_tense(verbs, verb) }
+
+  print_decisions()
 }

@@ -24,6 +24,10 @@ test "the demo lines up its pieces, and shows ties and puzzles that nothing fits
       1. ringed, like ping/pinged
     go:
       1. went, like go/went
+    3 right, 0 wrong
+    hop: hopped
+    jump: too_far
+    toy: toied
 
     """
 }
