@@ -225,7 +225,6 @@ fn take_vote<T: Key + Copy + Owned>(
       }
     }
 
-    invariant turn == 0 or tally.size > 0
     invariant if max_solutions is some(most) {
       every done in chosen[..turn] {
         not poll.puzzle(examples[done.example]).has_more_solutions_than(most, 0)
@@ -247,13 +246,11 @@ fn take_vote<T: Key + Copy + Owned>(
     spec ballots = Ballots<T> { all: ballots.all + ballots_for(voter, best) }
     if edit quota is some(votes) { votes.left -= solutions.size }
     cast_votes(edit tally, voter, solutions)
-    prove tally.has(best[0].fourth)
     proof fair_votes_are_added(poll, chosen, turn, best, before, tally)
     proof owed_votes_are_added(poll.puzzle(example), voter, best, before, tally)
   }
 
   proof no_more_are_owed(poll, chosen, ballots)
-  proof owed_are_cast(poll, chosen, ballots)
   ranking.rank(tally)
 }
 

@@ -62,7 +62,6 @@ pub fn assess<T: Key + Copy + Owned>(
   var totals = Totals {}, entries = List<Entry<List<T>>>()
   for at, input in inputs {
     invariant entries.map(entry => entry.input) == inputs[..at]
-    invariant are_counted(entries, totals)
     invariant store.adds_up(inputs[..at], settings, totals)
 
     entry = entry_for(examples, input, settings, max_solutions, max_votes)
@@ -110,11 +109,6 @@ fn entry_for<T: Key + Copy + Owned>(
   others = without(examples, input)
   decision = decide(others, input, settings, max_solutions, max_votes)
   prove others.size == examples.count(example => example.input != input)
-  prove every candidate in decision.candidates {
-    every vote in candidate.votes { vote.example < others.size }
-  } by {
-    prove is_supported(candidate.output, candidate.votes, others, input)
-  }
 
   proof store.gives_one_verdict(input, settings, decision)
   verdict = verdict_on(decision.answer, stored_outputs(examples, input))

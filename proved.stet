@@ -153,7 +153,7 @@ pub proof fn stricter_only_withdraws<T: Key + Copy + Owned>(
 pub data Part { code: Text, size: Int }
 
 // A generic function's claims are only proved for the types that it's used with. This has them
-// proved for each kind of symbol that README.md names, for `predict` and all that it calls.
+// proved for each kind of symbol that README.md names, for the calls below and all that they call.
 pub fn use_each_kind_of_symbol() {
   use_symbol<Char>()
   use_symbol<u8>()

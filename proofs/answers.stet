@@ -14,10 +14,6 @@ proof fn same_voters<T: Key + Copy + Owned>(poll: Poll<T>, other: Poll<T>) {
   require is_reordering(poll, other)
   claim every example in other.examples { poll.may_vote(example) == other.may_vote(example) }
   claim poll.count_voters() == other.count_voters()
-
-  prove every example in other.examples { poll.may_vote(example) == other.may_vote(example) }
-
-  permutation_filter(poll.examples, other.examples, example => poll.may_vote(example))
 }
 
 proof fn stays_within_limits<T: Key + Copy + Owned>(
@@ -29,33 +25,11 @@ proof fn stays_within_limits<T: Key + Copy + Owned>(
   claim if not ours.is_over_limit() { not theirs.is_over_limit() }
 
   if not ours.is_over_limit() {
-    same_voters(ours.poll(), theirs.poll())
-    prove not passes_max_solutions(theirs.poll(), ours.max_solutions)
     if ours.max_votes is some(most) {
       found = Outcome<T> { poll: ours.poll(), candidates: decision.candidates }
       reordering_owes_no_more(found, theirs.poll(), most)
     }
   }
-}
-
-proof fn twins_are_judged_alike<S: Equal>(
-  ours: [Candidate<S>],
-  theirs: [Candidate<S>],
-  voter_count: Int,
-  settings: Settings,
-) {
-  require have_twin_candidates(ours, theirs)
-  claim if ours.size > 0 { theirs.size > 0 }
-  claim if is_tied(ours) { is_tied(theirs) }
-  claim if settings.greatest_distance is some(most) and is_leader_beyond(ours, most) {
-    is_leader_beyond(theirs, most)
-  }
-
-  claim if is_leader_below(ours, settings.least_share, voter_count) {
-    is_leader_below(theirs, settings.least_share, voter_count)
-  }
-
-  claim every one in ours { one.rank != 1 or leads(one.output, theirs) }
 }
 
 // With the same order on both sides, this says that a question has only one answer.
@@ -93,7 +67,4 @@ proof fn twins_get_same_answer<S: Equal>(
   require is_called_for(one.answer, one.candidates, voter_count, settings),
     is_called_for(other.answer, other.candidates, voter_count, settings)
   claim one.answer == other.answer
-
-  twins_are_judged_alike(one.candidates, other.candidates, voter_count, settings)
-  twins_are_judged_alike(other.candidates, one.candidates, voter_count, settings)
 }

@@ -100,10 +100,3 @@ proof fn no_more_are_owed<T: Key + Copy + Owned>(
     pigeonhole(many.all, ballot => ballot, ballots.all)
   }
 }
-
-proof fn owed_are_cast<T: Key + Copy + Owned>(poll: Poll<T>, chosen: [Voter], ballots: Ballots<T>) {
-  require poll.has_voters(chosen), are_ballots_of(poll, ballots.all, chosen)
-  claim every ballot: Ballot<T> {
-    if outcome.is_owed(poll, ballot) { ballots.all.has(ballot) }
-  }
-}

@@ -21,22 +21,12 @@ pub proof fn best_agree<T: Key + Copy + Owned>(
     totals_agree(store, reordered, settings)
   }
 
-  prove every settings in tried {
-    qualifies(store, settings, ceiling) == qualifies(reordered, settings, ceiling)
-  }
-
   filter_same(
     tried,
     settings => is_among_best(store, settings, tried, ceiling),
     settings => is_among_best(reordered, settings, tried, ceiling),
   )
-  prove ours.map(one => one.settings) == theirs.map(one => one.settings)
-  prove ours.size == theirs.size
   prove every at, one in ours { one == theirs[at] } by {
-    prove one.settings == ours.map(each => each.settings)[at]
-    prove one.settings == theirs[at].settings
-    prove store.has_totals(one.settings, one.totals)
-    prove reordered.has_totals(one.settings, theirs[at].totals)
     same_totals(store, reordered, one.settings, one.totals, theirs[at].totals)
   }
 }

@@ -13,16 +13,6 @@ spec fn Outcome.reorders<T: Equal + Copy + Owned>(self, other: Outcome<T>) -> Bo
   is_reordering(@poll, other.poll) and @is_true() and other.is_true()
 }
 
-proof fn same_backers<T: Equal + Copy + Owned>(
-  poll: Poll<T>,
-  other: Poll<T>,
-  example: Example<List<T>>,
-  output: [T],
-) {
-  require is_reordering(poll, other)
-  claim backs(poll, example, output) == backs(other, example, output)
-}
-
 proof fn fair_is_backed<T: Equal + Copy + Owned>(poll: Poll<T>, vote: Vote<List<T>>, output: [T]) {
   require is_fair(poll, vote, output)
   claim vote.example < poll.examples.size and backs(poll, poll.examples[vote.example], output)
@@ -132,11 +122,7 @@ proof fn same_count_of_backers<T: Equal + Copy + Owned>(
 
   prove every example in other.examples {
     backs(poll, example, output) == backs(other, example, output)
-  } by {
-    same_backers(poll, other, example, output)
   }
-
-  permutation_filter(poll.examples, other.examples, example => backs(poll, example, output))
 }
 
 proof fn alike_beat_alike<S>(a: [Vote<S>], b: [Vote<S>], a_twin: [Vote<S>], b_twin: [Vote<S>]) {
@@ -217,13 +203,8 @@ proof fn ballots_are_cast<T: Key + Copy + Owned>(
   if candidates.last() is some(last) {
     own = ballots.filter(ballot => ballot.output == last.output)
     rest = ballots.filter(ballot => ballot.output != last.output)
-    prove own.size + rest.size == ballots.size
     ballots_are_cast(poll, rest, candidates[..candidates.size - 1])
     ballots_have_backers(poll, own, last.output)
-  } else {
-    prove ballots.size == 0 by {
-      if ballots.size > 0 { prove ballots.has(ballots[0]) }
-    }
   }
 }
 
@@ -237,11 +218,9 @@ proof fn ballots_have_backers<T: Key + Copy + Owned>(
 
   owed = range_list(0, poll.examples.size).filter(at => backs(poll, poll.examples[at], output))
   prove every ballot in ballots { owed.has(ballot.example) } by {
-    prove is_owed(poll, ballot)
     prove range_list(0, poll.examples.size)[ballot.example] == ballot.example
   }
 
-  prove ballots.all_distinct(ballot => ballot.example)
   pigeonhole(ballots, ballot => ballot.example, owed)
 }
 
@@ -259,8 +238,6 @@ proof fn owed_has_candidate<T: Key + Copy + Owned>(
   claim any one in ours.candidates { one.output == ballot.output }
 
   example = other.examples[ballot.example]
-  same_backers(poll, other, example, ballot.output)
-  prove poll.examples.has(example)
   at = poll.examples.find(example) else poll.examples.size
   prove is_owed(poll, Ballot<T> { example: at, output: ballot.output })
 }
@@ -282,7 +259,6 @@ pub proof fn reordering_owes_no_more<T: Key + Copy + Owned>(
     one.votes.size == other.examples.count(example => backs(other, example, one.output))
   } by {
     counts_backers(ours, one)
-    same_count_of_backers(poll, other, one.output)
   }
 
   prove every many: Ballots<T> {

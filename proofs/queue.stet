@@ -62,10 +62,8 @@ pub proof fn Poll.counts_voters<T: Equal + Copy + Owned>(self, voters: [Voter]) 
   listed = voters.map(voter => Int(voter.example))
   prove every voter in voters { allowed.has(voter.example) } by {
     prove @is_at_true_distance(voter) and @may_vote(@examples[voter.example])
-    prove range_list(0, @examples.size)[voter.example] == voter.example
   }
 
-  prove every at in allowed { listed.has(at) }
   pigeonhole(voters, voter => Int(voter.example), allowed)
   pigeonhole(allowed, at => at, listed)
 }
@@ -104,14 +102,6 @@ proof fn keeps_place(voters: [Voter], wanted: Int, distance: Size) {
   require are_in_order(voters), wanted >= 1
   claim (voters.count(other => other.distance < distance) < wanted)
     == (voters.size < wanted or distance <= voters[wanted - 1].distance)
-
-  if voters.size >= wanted {
-    if distance <= voters[wanted - 1].distance {
-      prove voters[wanted - 1..].count(other => other.distance < distance) == 0
-    } else {
-      prove voters[..wanted].count(other => other.distance < distance) == wanted
-    }
-  }
 }
 
 // The voters for a smaller number are the first of those for a larger one.
@@ -130,14 +120,9 @@ pub proof fn Poll.has_first_voters<T: Equal + Copy + Owned>(
   prove every at, voter in chosen {
     fewer.may_vote(@examples[voter.example]) == (at < first.size)
   } by {
-    prove @is_at_true_distance(voter) and @may_vote(@examples[voter.example])
-    if @is_stored() {
-      prove every other in chosen { other.distance == 0 }
-    } else {
+    if not @is_stored() {
       closer_are_voters(self, chosen, voter)
       keeps_place(chosen, wanted, voter.distance)
     }
   }
-
-  prove every example in @examples { not fewer.may_vote(example) or @may_vote(example) }
 }

@@ -19,23 +19,6 @@ proof fn prediction_is_shared<T: Key + Copy + Owned>(
 
   prove every example in poll.examples { old_poll.may_vote(example) == poll.may_vote(example) }
   prove old_poll.count_voters() == poll.count_voters()
-  prove every ballot: Ballot<T> {
-    outcome.is_owed(old_poll, ballot) == outcome.is_owed(poll, ballot)
-  }
-
-  prove outcome.passes_max_solutions(old_poll, asked.max_solutions)
-    == outcome.passes_max_solutions(poll, asked.max_solutions)
-  prove every many: Ballots<T> { are_owed(old_poll, many.all) == are_owed(poll, many.all) }
-  prove outcome.passes_max_votes(old_poll, asked.max_votes)
-    == outcome.passes_max_votes(poll, asked.max_votes)
-  if not prediction.is_over_limit {
-    prove every candidate in prediction.candidates {
-      are_fair(poll, candidate.votes, candidate.output)
-    }
-
-    prove outcome.has_true_votes(poll, prediction.candidates)
-    prove outcome.has_every_output(poll, prediction.candidates)
-  }
 }
 
 proof fn filters_settings(trials: [Recommendation], keep: fn(Settings) -> Bool) {

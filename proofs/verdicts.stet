@@ -19,10 +19,6 @@ pub proof fn Trial.gives_one_verdict<T: Key + Copy + Owned>(
   } by {
     answers_agree(asked, asked, other, decision)
   }
-
-  unfold @gives(input, settings, :right)
-  unfold @gives(input, settings, :wrong)
-  unfold @gives(input, settings, :declined)
 }
 
 pub spec fn Trial.reorders<T: Equal + Copy + Owned>(self, other: Trial<T>) -> Bool {
@@ -45,7 +41,6 @@ proof fn verdicts_agree<T: Key + Copy + Owned>(
   }
 
   (asked, reordered) = (ours.question(input, settings), theirs.question(input, settings))
-  permutation_filter(ours.examples, theirs.examples, example => example.input != input)
   prove every first: Decision<List<T>> {
     every second: Decision<List<T>> {
       if asked.is_decided_by(first.answer, first.candidates)
@@ -56,9 +51,6 @@ proof fn verdicts_agree<T: Key + Copy + Owned>(
   } by {
     answers_agree(asked, reordered, first, second)
   }
-
-  unfold ours.gives(input, settings, one)
-  unfold theirs.gives(input, settings, other)
 }
 
 proof fn total_is_no_higher<T: Key + Copy + Owned>(
@@ -75,8 +67,6 @@ proof fn total_is_no_higher<T: Key + Copy + Owned>(
     others.has(input)
       and (not ours.gives(input, settings, verdict) or theirs.gives(input, settings, verdict))
   } by {
-    prove any example in theirs.examples { example.input == input }
-    prove others.has(input)
     verdicts_agree(ours, theirs, input, settings, verdict, :right)
     verdicts_agree(ours, theirs, input, settings, verdict, :wrong)
     verdicts_agree(ours, theirs, input, settings, verdict, :declined)
@@ -118,6 +108,7 @@ pub proof fn totals_agree<T: Key + Copy + Owned>(
   claim every verdict: Verdict {
     ours.total(settings, verdict) == theirs.total(settings, verdict)
   } by {
+    // Neither total is higher than the other.
     total_is_no_higher(ours, theirs, settings, verdict)
     total_is_no_higher(theirs, ours, settings, verdict)
   }
@@ -134,7 +125,4 @@ pub proof fn same_totals<T: Key + Copy + Owned>(
   claim one == other
 
   totals_agree(ours, theirs, settings)
-  prove ours.total(settings, :right) == theirs.total(settings, :right)
-  prove ours.total(settings, :wrong) == theirs.total(settings, :wrong)
-  prove ours.total(settings, :declined) == theirs.total(settings, :declined)
 }
