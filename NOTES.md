@@ -1,13 +1,13 @@
 # Notes
 
 ## Open questions about the spec
-- **Do the 15 seconds for 2,000 ten-letter words cover outputs that tie in many ways?** Here they don't. Recommending takes about 5 s for words with endings or prefixes, but 50 s if every output gets two dashes, since each voter then has 66 solutions and ties are never cut short. A caller can pass `max_solutions`. The alternative is a new search that counts ties without listing them, with new proofs.
+- **May asking for N candidates cut through a tie?** Here it doesn't, so the list can be longer than N. The ticket asks for "the best N" and says nothing of ties, while SPEC.md and rule 4 have tied candidates all reported. So those that tie with the Nth come too: with sing:sang and ping:pinged, wanting 1 for "ring" gives both "rang" and "ringed". The alternative is exactly N, which needs an exception to that rule. A tied leader would then look like the only one, and the order of the examples would pick it.
 
 ## Rules that must always hold
 1. For every symbol, its count in the first and fourth sequences equals its count in the second and third.
 2. Every answer comes with pieces that rebuild all four sequences.
 3. An answer with fewer pieces ranks higher, and no answer is given more pieces than it needs.
-4. Tied answers and tied candidates are all reported, each of them once.
+4. Tied answers and tied candidates are all reported, each of them once. If I ask for just the best few, I get all of a tie or none of it.
 5. I get no answer when no proportion fits, and I do get one when a proportion does.
 6. Every vote comes from one of my examples, by an analogy that I can see, and no closer example that fits is left out. An input that I stored gets only the outputs that I stored for it.
 7. The order in which I stored my examples never changes a candidate's votes or its rank.
@@ -15,6 +15,8 @@
 9. An input's own examples never help to assess it. Its entry is just what deciding gives on my store without them, apart from the positions.
 10. An accepted answer is always the only candidate of rank 1. A higher least share or a smaller greatest distance can withdraw it, but never changes it or accepts one that was declined.
 11. The order of my examples never changes an accepted output, a reason, a total or a recommendation.
+12. If I ask for fewer candidates, I get the start of the list that I'd get otherwise, with the same ranks and votes.
+13. Asking for fewer candidates never changes an accepted output, a reason for declining, or whether a prediction fails.
 
 ## Other rules
 - "Most similar" means edit distance, unless the caller asks for endings or beginnings.
@@ -32,3 +34,5 @@
 - An input that's stored several times is assessed once, and is right if it gets any of its outputs.
 - In recommending, a limit applies to each prediction separately, so an input can be over it with 5 voters and accepted with 1.
 - A least share or a ceiling outside 0 to 100 is the caller's mistake, as 0 voters is, and its type refuses it. `Percentage.of` checks a number that comes from outside.
+- Wanting 0 candidates is refused in the same way, and `CandidateCount.of` checks a number from outside.
+- The 15 seconds for recommending on 2,000 ten-letter words cover stores whose voters have a few solutions each. Others can take longer.
