@@ -24,6 +24,7 @@ pub type VoterCount = electorate.VoterCount
 pub type Similarity = similarities.Similarity
 pub type Vote<S> = ranking.Vote<S>
 pub type Candidate<S> = ranking.Candidate<S>
+pub type CandidateCount = ranking.CandidateCount
 
 // A prediction has more votes than the caller allowed. Counting just some could change the ranks.
 pub data TooManyVotes { limit: Size }
@@ -119,6 +120,9 @@ pub fn solve<T: Key + Copy + Owned>(
 //
 // Any number of examples can tie, so set `max_votes` for input that you don't control. The call
 // then fails if the candidates would have more votes than that in all.
+//
+// With `top`, it returns just the best that many, along with any that tie with the last of them.
+// That only shortens the list, so the limits still count the whole prediction.
 pub fn predict<T: Key + Copy + Owned>(
   examples: [Example<List<T>>],
   input: [T],
@@ -126,6 +130,7 @@ pub fn predict<T: Key + Copy + Owned>(
   similarity: Similarity = :edits,
   max_solutions: Size? = none,
   max_votes: Size? = none,
+  top: CandidateCount? = none,
 ) -> List<Candidate<List<T>>> fails TooManySolutions | TooManyVotes {
   spec poll = Poll<T> { examples, input, wanted: voters, similarity }
   claim terminates
@@ -153,30 +158,34 @@ pub fn predict<T: Key + Copy + Owned>(
 
   claim if succeeds and any example in examples { poll.fits(example) } { result.size > 0 }
 
-  // Each candidate comes once, with just the votes that it's owed, in its true rank.
+  // Each candidate comes once, with just the votes that it's owed, in its true rank. proved.stet
+  // says which of them `top` keeps.
   claim if succeeds { result.all_distinct(candidate => candidate.output) }
-  claim if succeeds { outcome.has_true_votes(poll, result) }
+  claim if succeeds and top is none { outcome.has_true_votes(poll, result) }
   claim if succeeds { ranking.are_ranked(result) }
   claim if succeeds {
     every i in 1..result.size { result[i - 1].votes.size >= result[i].votes.size }
   }
 
-  // An input that's stored gets all the outputs that are stored for it, and no others.
+  // An input that's stored gets only the outputs that are stored for it, and without `top`, all.
   claim if succeeds and poll.is_stored() {
-    (every candidate in result {
+    every candidate in result {
       any example in examples {
         example.input == input and example.output == candidate.output
       }
-    })
-      and every example in examples {
-        example.input != input or any candidate in result { candidate.output == example.output }
-      }
+    }
+  }
+
+  claim if succeeds and poll.is_stored() and top is none {
+    every example in examples {
+      example.input != input or any candidate in result { candidate.output == example.output }
+    }
   }
 
   chosen = electorate.choose(examples, input, voters, similarity)
   candidates = take_vote(examples, input, chosen, max_solutions, max_votes, proof_only(poll))
   proof if poll.is_stored() { outcome.stored_is_repeated(poll, candidates) }
-  candidates
+  ranking.shortened(candidates, top)
 }
 
 // Has the chosen examples vote, and returns the candidates, best first.
@@ -357,9 +366,17 @@ pub fn predict_text(
   similarity: Similarity = :edits,
   max_solutions: Size? = none,
   max_votes: Size? = none,
+  top: CandidateCount? = none,
 ) -> List<Candidate<Text>> fails TooManySolutions | TooManyVotes {
-  spec of_chars =
-    predict(as_chars(examples), input.char_list(), voters, similarity, max_solutions, max_votes)
+  spec of_chars = predict(
+    as_chars(examples),
+    input.char_list(),
+    voters,
+    similarity,
+    max_solutions,
+    max_votes,
+    top,
+  )
   claim terminates
   claim never panics except [too_long]
   claim before too_long(_) { has_huge_text(examples) or is_huge(utf8_chars(input)) }
@@ -367,8 +384,15 @@ pub fn predict_text(
   claim if of_chars fails problem { fails problem }
   claim if of_chars returns expected { succeeds and spell_candidates(result, expected) }
 
-  candidates =
-    predict(as_chars(examples), input.char_list(), voters, similarity, max_solutions, max_votes)
+  candidates = predict(
+    as_chars(examples),
+    input.char_list(),
+    voters,
+    similarity,
+    max_solutions,
+    max_votes,
+    top,
+  )
   candidates.map(text_candidate)
 }
 

@@ -13,6 +13,8 @@ pub data Vote<S> { example: Size, distance: Size, pieces: List<Piece<S>> }
 // candidates, so tied ones share a rank, as in 1, 1, 3.
 pub data Candidate<S> { output: S, rank: Int, votes: List<Vote<S>> }
 
+pub type CandidateCount = Int where it >= 1
+
 // More votes are better, then an analogy in fewer pieces, and then a closer example.
 pub spec fn beats<S>(a: [Vote<S>], b: [Vote<S>]) -> Bool {
   if a.size != b.size { return a.size > b.size }
@@ -98,5 +100,15 @@ internal fn rank<S: Key + Copy + Owned>(take tally: Map<S, List<Vote<S>>>) -> Li
     candidates[at].rank = if is_tied { candidates[at - 1].rank } else { at + 1 }
   }
 
+  candidates
+}
+
+// Keeps the best `top` candidates and any that tie with the last of them, or all if there's no
+// `top`. Part of a tie would hide that there is one, and the examples' order would pick the part.
+internal fn shortened<S: Copy + Owned>(
+  take candidates: List<Candidate<S>>,
+  top: CandidateCount?,
+) -> List<Candidate<S>> {
+  if top is some(wanted) { candidates.retain(candidate => candidate.rank <= wanted) }
   candidates
 }
