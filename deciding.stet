@@ -23,29 +23,36 @@ pub type Reason =
 
 pub type Answer<S> = accepted(S) | declined(Reason)
 
-// The candidates are all those of the prediction, or none if it was over a limit.
+// The candidates are those of the prediction, or none if it was over a limit.
 pub data Decision<S> { answer: Answer<S>, candidates: List<Candidate<S>> }
 
 // Predicts as `predict` does, and accepts the candidate of rank 1 unless there's a reason to doubt
 // it. Passing `max_solutions` or `max_votes` is one such reason, and doesn't fail the call.
+//
+// `top` shortens the decision's candidates as it does a prediction's, and never changes the answer.
 pub fn decide<T: Key + Copy + Owned>(
   examples: [Example<List<T>>],
   input: [T],
   settings: Settings = Settings {},
   max_solutions: Size? = none,
   max_votes: Size? = none,
+  top: CandidateCount? = none,
 ) -> Decision<List<T>> {
   spec asked = Question<T> { examples, input, settings, max_solutions, max_votes }
   spec predicted =
-    predict(examples, input, settings.voters, settings.similarity, max_solutions, max_votes)
+    predict(examples, input, settings.voters, settings.similarity, max_solutions, max_votes, top)
   claim terminates
   claim never panics except [too_long]
   claim before too_long(_) { has_huge(examples) or is_huge(input) }
 
-  // The candidates are the prediction's, and the answer follows the rules.
+  // The candidates are the prediction's, and the answer follows the rules. proved.stet says that
+  // it's the same with `top`.
   claim if predicted returns candidates { identical(result.candidates, candidates) }
-  claim if predicted fails _ { result.answer is :declined(:over_limit) }
-  claim asked.is_decided_by(result.answer, result.candidates)
+  claim if predicted fails _ {
+    result.answer is :declined(:over_limit) and result.candidates.is_empty()
+  }
+
+  claim if top is none { asked.is_decided_by(result.answer, result.candidates) }
 
   // What's accepted is the only candidate of rank 1, and no candidate is invented.
   claim if result.answer is :accepted(output) {
@@ -61,7 +68,8 @@ pub fn decide<T: Key + Copy + Owned>(
   chosen = electorate.choose(examples, input, settings.voters, settings.similarity)
   prediction =
     predict_by(examples, input, chosen, max_solutions, max_votes, proof_only(asked.poll()))
-  Decision { answer: prediction.answer(settings), candidates: prediction.candidates }
+  answer = prediction.answer(settings)
+  Decision { answer, candidates: ranking.shortened(prediction.candidates, top) }
 }
 
 // All that a decision needs to know of a vote. One that's over a limit has no candidates.
@@ -139,14 +147,18 @@ pub fn decide_text(
   settings: Settings = Settings {},
   max_solutions: Size? = none,
   max_votes: Size? = none,
+  top: CandidateCount? = none,
 ) -> Decision<Text> {
-  spec of_chars = decide(as_chars(examples), input.char_list(), settings, max_solutions, max_votes)
+  spec of_chars =
+    decide(as_chars(examples), input.char_list(), settings, max_solutions, max_votes, top)
   claim terminates
   claim never panics except [too_long]
   claim before too_long(_) { has_huge_text(examples) or is_huge(utf8_chars(input)) }
   claim if of_chars returns expected { spells_decision(result, expected) }
 
-  text_decision(decide(as_chars(examples), input.char_list(), settings, max_solutions, max_votes))
+  text_decision(
+    decide(as_chars(examples), input.char_list(), settings, max_solutions, max_votes, top)
+  )
 }
 
 spec fn spells_decision(text: Decision<Text>, decision: Decision<List<Char>>) -> Bool {

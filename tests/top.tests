@@ -1,9 +1,11 @@
 // Asks for just the best few candidates, as a user would.
 
-import analogy { Candidate, CandidateCount, Example, TooManySolutions, TooManyVotes }
+import analogy {
+  Candidate, CandidateCount, Decision, Example, Settings, TooManySolutions, TooManyVotes,
+}
 import random
 import ./model
-import ./stores { as_bytes, patterned_store, random_limit, random_settings, shuffled, store }
+import ./stores { patterned_store, random_limit, random_settings, shuffled, store }
 
 const carry_store = "marry:married hurry:hurried jump:jumped"
 
@@ -103,5 +105,53 @@ test "the shorter list is the model's, with the same outputs in any order of the
 
     others = analogy.predict(reordered, input, voters, similarity, top: top)
     expect Set.of(others.map(one => one.output)) == Set.of(few.map(one => one.output))
+  }
+}
+
+test "the leader's share is still out of all the voters" {
+  examples = store(carry_store)
+  accepted = analogy.decide_text(examples, "carry", Settings { least_share: 66 }, top: 1)
+  expect accepted.answer == :accepted("carried")
+  expect outputs(accepted.candidates) == ["carried"]
+
+  declined = analogy.decide_text(examples, "carry", Settings { least_share: 67 }, top: 1)
+  expect declined.answer == :declined(:too_little_agreement)
+  expect outputs(declined.candidates) == ["carried"]
+}
+
+test "a decision's limits count the candidates that are left out" {
+  examples = store(carry_store)
+  expect analogy.decide_text(examples, "carry", max_votes: 2, top: 1)
+    == Decision<Text> { answer: :declined(:over_limit), candidates: [] }
+
+  within = analogy.decide_text(examples, "carry", max_votes: 3, top: 1)
+  expect within.answer == :accepted("carried")
+  expect outputs(within.candidates) == ["carried"]
+}
+
+test "wanting some still declines when nothing fits" {
+  expect analogy.decide_text(store("go:went"), "walk", top: 3)
+    == Decision<Text> { answer: :declined(:nothing_fits), candidates: [] }
+}
+
+test "wanting one still declines a tie, and shows it" {
+  decision = analogy.decide_text(store("sing:sang ping:pinged"), "ring", top: 1)
+  expect decision.answer == :declined(:tied)
+  expect outputs(decision.candidates) == ["rang", "ringed"]
+}
+
+test "wanting fewer changes no answer or failure, and shortens a decision's list" (seed: u32) {
+  var rng = random.new(seed)
+  examples = patterned_store(edit rng, 20)
+  (input, settings) = (model.random_word(edit rng, 6), random_settings(edit rng))
+  (max_solutions, max_votes) = (random_limit(edit rng, 5), random_limit(edit rng, 20))
+
+  whole = analogy.decide(examples, input, settings, max_solutions, max_votes)
+  for top in 1..=whole.candidates.size + 1 {
+    expect analogy.decide(examples, input, settings, max_solutions, max_votes, top)
+      == Decision { answer: whole.answer, candidates: model_top(whole.candidates, top) }
+    expect (analogy.predict(
+      examples, input, settings.voters, settings.similarity, max_solutions, max_votes, top,
+    ) fails _) == (whole.answer == :declined(:over_limit))
   }
 }
