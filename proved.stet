@@ -1,12 +1,14 @@
 // This file is only here for its proofs. The package's users can't import it.
 
 import ./analogy {
-  Example, Percentage, Settings, Similarity, VoterCount, assess, decide, recommend, tried_settings,
+  CandidateCount, Example, Percentage, Settings, Similarity, VoterCount, assess, decide, recommend,
+  tried_settings,
 }
 import ./electorate { Poll }
 import ./merit { best_agree }
 import ./outcome { Outcome, outcomes_agree }
 import ./question { Question, answers_agree }
+import ./ranking { are_top_of }
 import ./trial { Trial, same_totals }
 
 // The order of the examples changes no candidate, count of votes or rank. Since the two lists can
@@ -150,6 +152,39 @@ pub proof fn stricter_only_withdraws<T: Key + Copy + Owned>(
   }
 }
 
+// `top` gives the start of the whole prediction, and ends no tie halfway. It fails just when the
+// whole one does, in the same way.
+pub proof fn top_only_shortens<T: Key + Copy + Owned>(
+  examples: [Example<List<T>>],
+  input: [T],
+  voters: VoterCount,
+  similarity: Similarity,
+  max_solutions: Size?,
+  max_votes: Size?,
+  top: CandidateCount,
+) {
+  spec whole = analogy.predict(examples, input, voters, similarity, max_solutions, max_votes)
+  spec short = analogy.predict(examples, input, voters, similarity, max_solutions, max_votes, top)
+  claim if whole fails one and short fails other { one == other }
+  claim not (whole fails _ and short returns _) and not (whole returns _ and short fails _)
+  claim if whole returns all and short returns few { are_top_of(few, all, top) }
+}
+
+// It shortens a decision's candidates in the same way, and changes no accepted output or reason.
+pub proof fn top_changes_no_answer<T: Key + Copy + Owned>(
+  examples: [Example<List<T>>],
+  input: [T],
+  settings: Settings,
+  max_solutions: Size?,
+  max_votes: Size?,
+  top: CandidateCount,
+) {
+  claim if decide(examples, input, settings, max_solutions, max_votes) returns whole
+      and decide(examples, input, settings, max_solutions, max_votes, top) returns short {
+    short.answer == whole.answer and are_top_of(short.candidates, whole.candidates, top)
+  }
+}
+
 pub data Part { code: Text, size: Int }
 
 // A generic function's claims are only proved for the types that it's used with. This has them
@@ -172,6 +207,8 @@ fn use_symbol<T: Key + Copy + Owned>() {
   proof order_changes_no_recommendation<T>([], [], 100, none, none)
   proof recommended_totals_are_assessed<T>([], 100, none, none)
   proof stricter_only_withdraws<T>([], [], Settings {}, Settings {}, none, none)
+  proof top_only_shortens<T>([], [], 1, :edits, none, none, 1)
+  proof top_changes_no_answer<T>([], [], Settings {}, none, none, 1)
   _ = analogy.predict<T>([], [])
   _ = decide<T>([], [])
   _ = assess<T>([])

@@ -46,6 +46,14 @@ spec fn are_best_first<S>(candidates: [Candidate<S>]) -> Bool {
   }
 }
 
+// Whether `few` is the start of `all`, with just the first `top` and those that tie with the last
+// of them.
+pub spec fn are_top_of<S>(few: [Candidate<S>], all: [Candidate<S>], top: CandidateCount) -> Bool {
+  few.size <= all.size and identical(few, all[..few.size]) and every at, candidate in all {
+    (at < few.size) == (at < top or candidate.rank == all[top - 1].rank)
+  }
+}
+
 // A key that sorts better votes first.
 fn standing<S>(votes: [Vote<S>]) -> (Int, Int, Int) {
   simplest = votes.min_by(vote => vote.pieces.size) else panic("a candidate has a vote")
@@ -109,6 +117,20 @@ internal fn shortened<S: Copy + Owned>(
   take candidates: List<Candidate<S>>,
   top: CandidateCount?,
 ) -> List<Candidate<S>> {
-  if top is some(wanted) { candidates.retain(candidate => candidate.rank <= wanted) }
+  proved require are_ranked(candidates), every candidate in candidates { candidate.votes.size > 0 }
+  claim match top {
+    some(wanted) => are_top_of(result, old candidates, wanted)
+    none => identical(result, old candidates)
+  }
+
+  claim are_ranked(result)
+
+  if top is some(wanted)
+      and candidates.find_where(candidate => candidate.rank > wanted) is some(end) {
+    proof start_is_ranked(candidates, end)
+    candidates.truncate(end)
+  }
+
+  proof if top is some(wanted) { top_is_by_rank(old candidates, wanted) }
   candidates
 }

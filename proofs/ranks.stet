@@ -40,3 +40,51 @@ pub proof fn leaders_come_first<S>(candidates: [Candidate<S>]) {
     }
   }
 }
+
+// A candidate either ties with an earlier one, or is beaten by it and all before it.
+proof fn ranks_rise<S>(candidates: [Candidate<S>], early: Int, late: Int) {
+  require are_ranked(candidates), every candidate in candidates { candidate.votes.size > 0 }
+  require 0 <= early <= late < candidates.size
+  claim candidates[late].rank <= late + 1
+  claim candidates[late].rank == candidates[early].rank or candidates[late].rank > early + 1
+  decreases late
+
+  leaders_come_first(candidates)
+  if late > 0 {
+    counts_better(candidates, late)
+    ranks_rise(candidates, min(early, late - 1), late - 1)
+  }
+}
+
+// The first `top` and those that tie with the last of them are the ones whose rank is at most
+// `top`, and no other comes before one of them.
+proof fn top_is_by_rank<S>(candidates: [Candidate<S>], top: CandidateCount) {
+  require are_ranked(candidates), every candidate in candidates { candidate.votes.size > 0 }
+  claim every at, candidate in candidates {
+    (candidate.rank <= top) == (at < top or candidate.rank == candidates[top - 1].rank)
+  } by {
+    ranks_rise(candidates, min(top - 1, at), at)
+    ranks_rise(candidates, 0, min(top - 1, at))
+  }
+
+  claim every late in 0..candidates.size {
+    every early in 0..late { candidates[early].rank <= candidates[late].rank }
+  } by {
+    ranks_rise(candidates, early, late)
+    ranks_rise(candidates, 0, early)
+  }
+}
+
+// No candidate is beaten by a later one, so leaving off the end changes no rank.
+proof fn start_is_ranked<S>(candidates: [Candidate<S>], end: Int) {
+  require are_ranked(candidates), 0 <= end <= candidates.size
+  claim are_ranked(candidates[..end])
+
+  (start, rest) = (candidates[..end], candidates[end..])
+  prove every one in start {
+    one.rank == 1 + start.count(other => beats(other.votes, one.votes))
+  } by {
+    count_join(start, rest, other => beats(other.votes, one.votes))
+    count_range(rest, other => beats(other.votes, one.votes))
+  }
+}
