@@ -11,8 +11,8 @@ import ./question { Question, answers_agree }
 import ./ranking { are_top_of }
 import ./trial { Trial, same_totals }
 
-// The order of the examples changes no candidate, count of votes or rank. Since the two lists can
-// trade places, it adds no candidate either.
+// The order of the examples changes no candidate, count of votes or rank, even with `top`. Since
+// the two lists can trade places, it adds no candidate either.
 pub proof fn order_changes_nothing<T: Key + Copy + Owned>(
   examples: [Example<List<T>>],
   shuffled: [Example<List<T>>],
@@ -21,13 +21,14 @@ pub proof fn order_changes_nothing<T: Key + Copy + Owned>(
   similarity: Similarity,
   max_solutions: Size?,
   max_votes: Size?,
+  top: CandidateCount?,
 ) {
   require is_permutation(examples, shuffled)
   claim if analogy.predict(
-    examples, input, voters, similarity, max_solutions, max_votes,
+    examples, input, voters, similarity, max_solutions, max_votes, top,
   ) returns ours
       and analogy.predict(
-        shuffled, input, voters, similarity, max_solutions, max_votes,
+        shuffled, input, voters, similarity, max_solutions, max_votes, top,
       ) returns theirs {
     every one in ours {
       any other in theirs {
@@ -201,7 +202,7 @@ fn use_symbol<T: Key + Copy + Owned>() {
   claim succeeds
 
   // Nothing needs these steps, but they have the laws above proved for T too.
-  proof order_changes_nothing<T>([], [], [], 1, :edits, none, none)
+  proof order_changes_nothing<T>([], [], [], 1, :edits, none, none, none)
   proof order_changes_no_answer<T>([], [], [], Settings {}, none, none)
   proof order_changes_no_total<T>([], [], Settings {}, none, none)
   proof order_changes_no_recommendation<T>([], [], 100, none, none)

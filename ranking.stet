@@ -124,6 +124,9 @@ internal fn shortened<S: Copy + Owned>(
   }
 
   claim are_ranked(result)
+  claim if top is some(wanted) {
+    every at, candidate in old candidates { (at < result.size) == (candidate.rank <= wanted) }
+  }
 
   if top is some(wanted)
       and candidates.find_where(candidate => candidate.rank > wanted) is some(end) {
