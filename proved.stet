@@ -166,9 +166,8 @@ pub proof fn top_only_shortens<T: Key + Copy + Owned>(
 ) {
   spec whole = analogy.predict(examples, input, voters, similarity, max_solutions, max_votes)
   spec short = analogy.predict(examples, input, voters, similarity, max_solutions, max_votes, top)
-  claim if whole fails one and short fails other { one == other }
-  claim not (whole fails _ and short returns _) and not (whole returns _ and short fails _)
-  claim if whole returns all and short returns few { are_top_of(few, all, top) }
+  claim if whole fails problem { short fails problem }
+  claim if whole returns all { short returns few and are_top_of(few, all, top) }
 }
 
 // It shortens a decision's candidates in the same way, and changes no accepted output or reason.
