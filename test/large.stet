@@ -31,6 +31,17 @@ fn main() {
     solutions.size == 58_905 and Set.of(solutions.map(solution => solution.fourth)).size == 58_905
   })
 
+  // Two examples agree on one output, and the third has those ties, which all have rank 2.
+  timed("the best of 58,906 candidates", () => {
+    input = x[..32].upper_ascii()
+    plain = Example<Text> { input: "abcde", output: "abcde!" }
+    store = [plain, plain, Example<Text> { input: "abcde", output: "a-b-c-d-e" }]
+    decision = analogy.decide_text(store, input, top: 1)
+    decision.answer == :accepted("{input}!")
+      and decision.candidates.size == 1
+      and analogy.predict_text(store, input, top: 2).size == 58_906
+  })
+
   // A run of one symbol can be cut almost anywhere, and the search follows every such cutting.
   timed("a run of 250 zeros", () => {
     solutions = analogy.solve_text("a{zeros(250)}c", "a{zeros(190)}c", zeros(190))
