@@ -1,7 +1,7 @@
 # Notes
 
 ## Open questions about the spec
-- **May asking for N candidates cut through a tie?** Here it doesn't, so the list can be longer than N. The ticket asks for "the best N" and says nothing of ties, while SPEC.md and rule 4 have tied candidates all reported. So those that tie with the Nth come too: with sing:sang and ping:pinged, wanting 1 for "ring" gives both "rang" and "ringed". The alternative is exactly N, which needs an exception to that rule. A tied leader would then look like the only one, and the order of the examples would pick it.
+- **May asking for N candidates cut through a tie?** Here it doesn't, so the list can be longer than N. The ticket asks for "the best N" and says nothing of ties, while SPEC.md and rule 4 have tied candidates all reported. So those that tie with the Nth come too: with sing:sang and ping:pinged, wanting 1 for "ring" gives both "rang" and "ringed". It matters for dates that get dashes: in a made-up store of 60 such file names, wanting 3 typically gave 13 candidates in place of 197, and once 286. The alternative is exactly N, which needs an exception to that rule. A tied leader would then look like the only one, and the order of the examples would pick it.
 
 ## Rules that must always hold
 1. For every symbol, its count in the first and fourth sequences equals its count in the second and third.

@@ -57,6 +57,20 @@ It returns every `Candidate { output, rank, votes }`, best first, or an empty li
 | `similarity` | `:edits` | What closest means. `:edits` is the edit distance. `:ending` is the longest shared ending, which suits suffixes, and `:beginning` the longest shared start. |
 | `max_solutions` | no limit | As above, for each example that votes. |
 | `max_votes` | no limit | Fails with `TooManyVotes` if the candidates would have more votes than this in all. Every example can tie and vote, so this is what limits the answer's size. |
+| `top` | all | Returns just this many of the best candidates, and any that tie with the last of them. It's at least 1. |
+
+### Just the best few
+With the verbs of the first example:
+
+```stet
+for candidate in analogy.predict_text(verbs, "carry", top: 1) {
+  Console.print(candidate.output)  // carried, and not carryed
+}
+```
+
+`top` only shortens the list. The same examples vote, each candidate keeps its rank and votes, and the limits still count the whole prediction.
+
+**A tie is never split, so you can get more than you asked for.** You get the candidates whose rank is at most `top`. If the ranks are 1, 2, 2 and 4, then `top: 2` gives three. A tie can be large, as when dashes could go in many places. If you have room for no more than 5, show `candidates.first_items(5)`, but know that the order within a tie means nothing.
 
 ## From a store to a decision
 A bad guess looks just like a good one. So let `recommend` find the settings that suit your store, and pass them to `decide`, which declines what's doubtful.
@@ -93,7 +107,7 @@ for verb in ["hop", "jump"] {
 `decide`, `assess` and `recommend` all take `max_solutions` and `max_votes`, which apply to each prediction separately. Passing one declines that input, and doesn't fail the call.
 
 ### Deciding
-`decide(examples, input, settings)` predicts as `predict` does, and returns a `Decision { answer, candidates }`. The answer is `:accepted(output)`, which is the only candidate of rank 1, or `:declined(reason)`. The candidates are all those of the prediction, or none if it was over a limit.
+`decide(examples, input, settings)` predicts as `predict` does, and returns a `Decision { answer, candidates }`. The answer is `:accepted(output)`, which is the only candidate of rank 1, or `:declined(reason)`. The candidates are those of the prediction, or none if it was over a limit. `decide` also takes `top`, which shortens them in the same way and never changes the answer. It isn't one of the settings.
 
 | Field of `Settings` | Default | What it does |
 |-|-|-|
@@ -161,7 +175,7 @@ Of `solve`:
 - The solutions are exactly those that need the fewest pieces, or up to `extra_pieces` more. Each comes once, in as few pieces as it can, and none comes before one with fewer.
 - It fails exactly when there are more solutions than `max_solutions`, and the failure names that limit.
 
-Of `predict`:
+Of `predict`, without `top`:
 - The examples that vote are exactly those that "Predicting" describes, and each vote's distance is the true one.
 - Each of them gives one vote to each of its best solutions, and there are no other votes. A vote's pieces rebuild its example, the input and the candidate, with the same balance of counts. A candidate's votes come closest first.
 - There's a candidate whenever an example fits. Each comes once, and has a vote.
@@ -170,11 +184,16 @@ Of `predict`:
 - The order of the examples changes no candidate, count of votes or rank.
 - It fails exactly when an example that votes has more best solutions than `max_solutions`, or there would be more votes in all than `max_votes`. The failure names a limit that was passed.
 
-Of `decide`:
+Of `decide`, without `top`:
 - Its candidates are just those of `predict`. It declines as over a limit, with no candidates, exactly when `predict` would fail.
 - Otherwise it gives the first reason that applies, and accepts if none does. What it accepts is the only candidate of rank 1.
 - A higher least share or a smaller greatest distance can withdraw an answer, but never changes it or accepts one that was declined.
 - The order of the examples changes no accepted output or reason, and so not whether a prediction passes a limit either.
+
+Of `top`, in both:
+- The shorter list is the start of the whole one, with the same ranks and votes. It has just the first `top` candidates and those that tie with the last of them, or all if there are fewer.
+- It changes no accepted output or reason, nor whether or how a prediction fails.
+- The order of the examples doesn't change which candidates a prediction keeps.
 
 Of `assess`:
 - There's one entry for each different input, in order of first appearance.
@@ -194,11 +213,11 @@ Of all ten:
 ### Where the proofs stop
 - They're checked with five kinds of symbol: Char, u8, Int, Text and a record of a Text and an Int. The same code runs for any other kind, but nothing here proves it. For those, it's still checked on every call that the pieces rebuild the sequences.
 - They say nothing of time or memory. A call can run out of either, as "Size" explains.
-- They rest on definitions that are written apart from the code, and that a reviewer should read: a proportion in proportion.stet, the distances in similarity.stet, who votes in electorate.stet and outcome.stet, what's better in ranking.stet, the reasons in question.stet, verdicts and totals in trial.stet, and the best settings in merit.stet. walk.stet and proofs/ only hold the reasoning.
+- They rest on definitions that are written apart from the code, and that a reviewer should read: a proportion in proportion.stet, the distances in similarity.stet, who votes in electorate.stet and outcome.stet, what's better and what `top` keeps in ranking.stet, the reasons in question.stet, verdicts and totals in trial.stet, and the best settings in merit.stet. walk.stet and proofs/ only hold the reasoning.
 
 ## What's only tested
 - The defaults of the options and the settings.
-- That recommending for 2,000 ten-letter words takes under 15 seconds. test/speed.sh checks that for the first two of those stores under "Size".
+- That recommending for 2,000 ten-letter words takes under 15 seconds, if their voters have a few solutions each. test/speed.sh checks that for the first two of those stores under "Size".
 - Which of a solution's shortest cuttings is returned, such as that walk to walked reads as adding "ed".
 - That a limit stops the search early, before it holds all the ties.
 - The wording of the failures, and `piece.part` on texts.
