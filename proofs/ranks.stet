@@ -49,7 +49,6 @@ proof fn ranks_rise<S>(candidates: [Candidate<S>], early: Int, late: Int) {
   claim candidates[late].rank == candidates[early].rank or candidates[late].rank > early + 1
   decreases late
 
-  leaders_come_first(candidates)
   if late > 0 {
     counts_better(candidates, late)
     ranks_rise(candidates, min(early, late - 1), late - 1)
@@ -64,7 +63,6 @@ proof fn top_is_by_rank<S>(candidates: [Candidate<S>], top: CandidateCount) {
     (candidate.rank <= top) == (at < top or candidate.rank == candidates[top - 1].rank)
   } by {
     ranks_rise(candidates, min(top - 1, at), at)
-    ranks_rise(candidates, 0, min(top - 1, at))
   }
 
   claim every late in 0..candidates.size {
@@ -79,12 +77,4 @@ proof fn top_is_by_rank<S>(candidates: [Candidate<S>], top: CandidateCount) {
 proof fn start_is_ranked<S>(candidates: [Candidate<S>], end: Int) {
   require are_ranked(candidates), 0 <= end <= candidates.size
   claim are_ranked(candidates[..end])
-
-  (start, rest) = (candidates[..end], candidates[end..])
-  prove every one in start {
-    one.rank == 1 + start.count(other => beats(other.votes, one.votes))
-  } by {
-    count_join(start, rest, other => beats(other.votes, one.votes))
-    count_range(rest, other => beats(other.votes, one.votes))
-  }
 }
