@@ -446,6 +446,8 @@ fn as_chars(examples: [Example<Text>]) -> List<Example<List<Char>>> {
 }
 
 fn text_candidate(candidate: Candidate<List<Char>>) -> Candidate<Text> {
+  claim spells(result.output, candidate.output) and spell_votes(result.votes, candidate.votes)
+
   Candidate {
     output: Text.from_chars(candidate.output),
     rank: candidate.rank,
@@ -454,6 +456,8 @@ fn text_candidate(candidate: Candidate<List<Char>>) -> Candidate<Text> {
 }
 
 fn text_vote(vote: Vote<List<Char>>) -> Vote<Text> {
+  claim spell_pieces(result.pieces, vote.pieces)
+
   Vote { example: vote.example, distance: vote.distance, pieces: vote.pieces.map(text_piece) }
 }
 
