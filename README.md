@@ -167,7 +167,7 @@ solutions = tasks.isolated(limits: limits, () => analogy.solve_text(a, b, c, max
 ```
 
 ## What's proved
-These hold for every input, of any length, and for stores of any size. The claims are at the top of each function in analogy.stet, deciding.stet, assessing.stet and recommending.stet, apart from those that compare calls, which are in proved.stet.
+These hold for sequences of any length and stores of any size, if the symbols are of a kind that's listed under "Where the proofs stop". A call that passes one of your limits fails or declines, so the rules about its answer don't apply. The claims are at the top of each function in analogy.stet, deciding.stet, assessing.stet and recommending.stet, apart from those that compare calls, which are in proved.stet.
 
 Of `solve`:
 - Every solution's pieces rebuild all four sequences, so no answer is invented. For every symbol, its count in the first and fourth sequences equals its count in the second and third.
@@ -176,8 +176,9 @@ Of `solve`:
 - It fails exactly when there are more solutions than `max_solutions`, and the failure names that limit.
 
 Of `predict`, without `top`:
-- The examples that vote are exactly those that "Predicting" describes, and each vote's distance is the true one.
-- Each of them gives one vote to each of its best solutions, and there are no other votes. A vote's pieces rebuild its example, the input and the candidate, with the same balance of counts. A candidate's votes come closest first.
+- The examples that vote are exactly those that "Predicting" describes. Each gives one vote to each of its best solutions, and there are no other votes.
+- A vote's pieces rebuild its example, the input and the candidate, and their symbols' counts balance as in `solve`.
+- A vote's distance is the edit distance, or under `:ending` and `:beginning`, the number of the input's symbols outside the shared part. So there, a short input is close even to an example that it shares nothing with. A candidate's votes come closest first.
 - There's a candidate whenever an example fits. Each comes once, and has a vote.
 - A candidate's rank is one more than the number of better ones, by votes, then pieces, then distance, and none comes before a better one.
 - An input that's stored gets all the outputs that are stored for it, and no others.
@@ -188,9 +189,9 @@ Of `decide`, without `top`:
 - Its candidates are just those of `predict`. It declines as over a limit, with no candidates, exactly when `predict` would fail.
 - Otherwise it gives the first reason that applies, and accepts if none does. What it accepts is the only candidate of rank 1.
 - A higher least share or a smaller greatest distance can withdraw an answer, but never changes it or accepts one that was declined.
-- The order of the examples changes no accepted output or reason, and so not whether a prediction passes a limit either.
+- The order of the examples changes no accepted output or reason, nor whether a limit is passed.
 
-Of `top`, in both:
+Of `top`, in `predict` and `decide`:
 - The shorter list is the start of the whole one, with the same ranks and votes. It has just the first `top` candidates and those that tie with the last of them, or all if there are fewer.
 - It changes no accepted output or reason, nor whether or how a prediction fails.
 - The order of the examples doesn't change which candidates a prediction keeps.
@@ -204,15 +205,15 @@ Of `recommend`:
 - It returns exactly the best of the 81 settings that qualify, in their order, each with the totals that `assess` gives it.
 - The order of the examples changes nothing in its answer.
 
-Of the five calls for texts:
+Of the `_text` twins:
 - They give just what the calls for lists give for the texts' code points, in every field, and fail just when those do.
 
-Of all ten:
-- Every call ends. None panics, unless a sequence has over 16 million symbols and is too long for the tables.
+Of every call:
+- Given enough time and memory, it ends, and doesn't panic unless a sequence has over 16 million symbols.
 
 ### Where the proofs stop
-- They're checked with five kinds of symbol: Char, u8, Int, Text and a record of a Text and an Int. The same code runs for any other kind, but nothing here proves it. For those, it's still checked on every call that the pieces rebuild the sequences.
-- They say nothing of time or memory. A call can run out of either, as "Size" explains.
+- They cover five kinds of symbol: Char (which the `_text` twins use), u8, Int, Text and one sample record of a Text and an Int. The same code runs for any other kind, such as a record of your own, but nothing here proves it. For those, it's still checked on every call that the pieces rebuild the sequences.
+- They say nothing of time or memory. A call can take minutes on short codes, or fill the memory on sequences of 1,000 symbols. "Size" shows how to limit both.
 - They rest on definitions that are written apart from the code, and that a reviewer should read: a proportion in proportion.stet, the distances in similarity.stet, who votes in electorate.stet and outcome.stet, what's better and what `top` keeps in ranking.stet, the reasons in question.stet, verdicts and totals in trial.stet, and the best settings in merit.stet. walk.stet and proofs/ only hold the reasoning.
 
 ## What's only tested
