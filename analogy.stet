@@ -167,6 +167,9 @@ pub fn predict<T: Key + Copy + Owned>(
     every i in 1..result.size { result[i - 1].votes.size >= result[i].votes.size }
   }
 
+  // A far example never beats or ties with a close one, unless its candidate has more votes.
+  claim if succeeds { ranking.are_closer_first(result) }
+
   // An input that's stored gets only the outputs that are stored for it, and without `top`, all.
   claim if succeeds and poll.is_stored() {
     every candidate in result {

@@ -46,6 +46,18 @@ spec fn are_best_first<S>(candidates: [Candidate<S>]) -> Bool {
   }
 }
 
+// Whether, of any two with equal votes, the one with the closer vote ranks higher. It doesn't use
+// `beats`, so that a mistake there can't hide.
+pub spec fn are_closer_first<S>(candidates: [Candidate<S>]) -> Bool {
+  every near in candidates {
+    every far in candidates {
+      if near.votes.size == far.votes.size and has_closer(near.votes, far.votes) {
+        near.rank < far.rank
+      }
+    }
+  }
+}
+
 // Whether `few` is the start of `all`, with just the first `top` and those that tie with the last
 // of them.
 pub spec fn are_top_of<S>(few: [Candidate<S>], all: [Candidate<S>], top: CandidateCount) -> Bool {

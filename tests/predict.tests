@@ -51,9 +51,9 @@ pub fn model_ballots(
 
 pub fn beats(a: [Ballot], b: [Ballot]) -> Bool {
   if a.size != b.size { return a.size > b.size }
-  (pieces_a, pieces_b) = (a.map(x => x.pieces).sorted()[0], b.map(x => x.pieces).sorted()[0])
-  if pieces_a != pieces_b { return pieces_a < pieces_b }
-  a.any(x => b.all(y => x.distance < y.distance))
+  (closest_a, closest_b) = (a.map(x => x.distance).sorted()[0], b.map(x => x.distance).sorted()[0])
+  if closest_a != closest_b { return closest_a < closest_b }
+  a.any(x => b.all(y => x.pieces < y.pieces))
 }
 
 fn widened(store: Store) -> List<Example<List<Letter>>> {
