@@ -6,7 +6,7 @@
 ## Rules that must always hold
 1. For every symbol, its count in the first and fourth sequences equals its count in the second and third.
 2. Every answer comes with pieces that rebuild all four sequences.
-3. An answer with fewer pieces ranks higher, and no answer is given more pieces than it needs.
+3. Among one puzzle's solutions, one with fewer pieces ranks higher. No answer is given more pieces than it needs.
 4. Tied answers and tied candidates are all reported, each of them once. If I ask for just the best few, I get all of a tie or none of it.
 5. I get no answer when no proportion fits, and I do get one when a proportion does.
 6. Every vote comes from one of my examples, by an analogy that I can see, and no closer example that fits is left out. An input that I stored gets only the outputs that I stored for it.
@@ -17,9 +17,11 @@
 11. The order of my examples never changes an accepted output, a reason, a total or a recommendation.
 12. If I ask for fewer candidates, I get the start of the list that I'd get otherwise, with the same ranks and votes.
 13. Asking for fewer candidates never changes an accepted output, a reason for declining, or whether a prediction fails.
+14. Of two candidates with equal votes, the one with the closer vote ranks higher.
 
 ## Other rules
 - "Most similar" means edit distance, unless the caller asks for endings or beginnings.
+- Where pieces decide between two candidates, each counts its analogy with the fewest, which needn't be its closest vote.
 - An example that doesn't fit gives up its place to the next closest, however far away that is.
 - Ties are never cut short. There's no limit unless the caller sets one, and passing it never returns a part.
 - Long runs of one symbol may be slow, whatever limits are passed.

@@ -49,7 +49,9 @@ Four sequences are in proportion if they can be cut into aligned pieces, each of
 ## Predicting
 `predict(examples, input)` takes a list of `Example { input, output }`. The closest examples that fit the input each solve "its input is to its output as the new input is to what?", and give one vote to each best solution. Examples that are as close as the last voter vote too. If some examples have the very input, only they vote.
 
-It returns every `Candidate { output, rank, votes }`, best first, or an empty list if no example fits. More votes are better, then an analogy in fewer pieces, and then a closer example. Tied candidates share a rank, so look at all that have rank 1. Each `Vote { example, distance, pieces }` has its example's position in your list, and the analogy.
+It returns every `Candidate { output, rank, votes }`, best first, or an empty list if no example fits. More votes are better. With equal votes, the candidate whose closest vote is closer is better, and then the one with an analogy in fewer pieces. Tied candidates share a rank, so look at all that have rank 1. Each `Vote { example, distance, pieces }` has its example's position in your list, and the analogy.
+
+**Several far voters can still outvote a close one.** With put:put and walk:walked, "talk" gives "talked" first. With cut:cut as well, it gives "talk" first, by two votes to one. Fewer `voters` make that less likely, and in deciding, `greatest_distance` declines a leader whose votes are all far.
 
 | Option | Default | What it does |
 |-|-|-|
@@ -180,7 +182,7 @@ Of `predict`, without `top`:
 - A vote's pieces rebuild its example, the input and the candidate, and their symbols' counts balance as in `solve`.
 - A vote's distance is the edit distance, or under `:ending` and `:beginning`, the number of the input's symbols outside the shared part. So there, a short input is close even to an example that it shares nothing with. A candidate's votes come closest first.
 - There's a candidate whenever an example fits. Each comes once, and has a vote.
-- A candidate's rank is one more than the number of better ones, by votes, then pieces, then distance, and none comes before a better one.
+- A candidate's rank is one more than the number of better ones, by votes, then distance, then pieces, and none comes before a better one. So of two with equal votes, the one with the closer vote ranks higher.
 - An input that's stored gets all the outputs that are stored for it, and no others.
 - The order of the examples changes no candidate, count of votes or rank.
 - It fails exactly when an example that votes has more best solutions than `max_solutions`, or there would be more votes in all than `max_votes`. The failure names a limit that was passed.

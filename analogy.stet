@@ -188,7 +188,9 @@ pub fn predict<T: Key + Copy + Owned>(
   chosen = electorate.choose(examples, input, voters, similarity)
   candidates = take_vote(examples, input, chosen, max_solutions, max_votes, proof_only(poll))
   proof if poll.is_stored() { outcome.stored_is_repeated(poll, candidates) }
-  ranking.shortened(candidates, top)
+  best = ranking.shortened(candidates, top)
+  proof ranking.closer_ranks_higher(best)
+  best
 }
 
 // Has the chosen examples vote, and returns the candidates, best first.

@@ -15,10 +15,10 @@ pub data Candidate<S> { output: S, rank: Int, votes: List<Vote<S>> }
 
 pub type CandidateCount = Int where it >= 1
 
-// More votes are better, then an analogy in fewer pieces, and then a closer example.
+// More votes are better, then a closer example, and then an analogy in fewer pieces.
 pub spec fn beats<S>(a: [Vote<S>], b: [Vote<S>]) -> Bool {
   if a.size != b.size { return a.size > b.size }
-  has_simpler(a, b) or (not has_simpler(b, a) and has_closer(a, b))
+  has_closer(a, b) or (not has_closer(b, a) and has_simpler(a, b))
 }
 
 spec fn has_simpler<S>(a: [Vote<S>], b: [Vote<S>]) -> Bool {
@@ -70,7 +70,7 @@ pub spec fn are_top_of<S>(few: [Candidate<S>], all: [Candidate<S>], top: Candida
 fn standing<S>(votes: [Vote<S>]) -> (Int, Int, Int) {
   simplest = votes.min_by(vote => vote.pieces.size) else panic("a candidate has a vote")
   closest = votes.min_by(vote => vote.distance) else panic("a candidate has a vote")
-  (-votes.size, simplest.pieces.size, closest.distance)
+  (-votes.size, closest.distance, simplest.pieces.size)
 }
 
 // Returns a candidate for each output, best first.

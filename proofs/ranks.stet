@@ -55,6 +55,30 @@ proof fn ranks_rise<S>(candidates: [Candidate<S>], early: Int, late: Int) {
   }
 }
 
+// The farther candidate is beaten by the closer one, and by all that beat that.
+pub proof fn closer_ranks_higher<S>(candidates: [Candidate<S>]) {
+  require are_ranked(candidates), every candidate in candidates { candidate.votes.size > 0 }
+  claim are_closer_first(candidates)
+
+  prove every near in candidates {
+    every far in candidates {
+      if beats(near.votes, far.votes) { near.rank < far.rank }
+    }
+  } by {
+    if beats(near.votes, far.votes) {
+      prove every other in candidates {
+        if beats(other.votes, near.votes) { beats(other.votes, far.votes) }
+      } by {
+        standing_orders(other.votes, near.votes)
+        standing_orders(near.votes, far.votes)
+        standing_orders(other.votes, far.votes)
+      }
+
+      prove not beats(near.votes, near.votes)
+    }
+  }
+}
+
 // The first `top` and those that tie with the last of them are the ones whose rank is at most
 // `top`, and no other comes before one of them.
 proof fn top_is_by_rank<S>(candidates: [Candidate<S>], top: CandidateCount) {
