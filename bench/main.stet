@@ -9,6 +9,12 @@ fn word(edit rng: random.Rng) -> Text {
   text
 }
 
+fn chinese_word(edit rng: random.Rng) -> Text {
+  Text.from_chars(
+    List.filled_by(10, _ => Char.of(u32(0x4E00 + rng.below(3000))) else panic("a Char"))
+  )
+}
+
 // Fails if the call takes 15 seconds. It counts processor time, which other work changes less.
 fn timed(name: Str, is_right: fn() -> Bool) {
   start = Clock.monotonic()
@@ -33,4 +39,14 @@ fn main() {
   // Here almost no example fits, so each search for voters goes through the whole store.
   unrelated = inputs.map(input => Example<Text> { input, output: word(edit rng) })
   timed("recommending when nothing fits", () => analogy.recommend_text(unrelated).is_empty())
+
+  // Here most examples are equally far from an input, so the whole store often votes.
+  chinese = List
+    .filled_by(2000, _ => chinese_word(edit rng))
+    .map(input => Example<Text> { input, output: "{input}ed" })
+  timed("recommending for Chinese words", () => {
+    best = analogy.recommend_text(chinese)
+    best.size == 27
+      and best.all(one => one.settings.greatest_distance is none and one.totals.right == 2000)
+  })
 }

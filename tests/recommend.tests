@@ -63,6 +63,24 @@ test "the limits apply to each prediction, and don't fail the call" {
   expect analogy.recommend_text(examples, max_solutions: 0).is_empty()
 }
 
+test "every one of the examples that tie counts toward the limit on votes" {
+  // No two words share a symbol, so each of the 199 others votes.
+  examples = List.filled_by(200, word => {
+    input = Text.from_chars(
+      List.filled_by(10, at => Char.of(u32(0x4E00 + 10 * word + at)) else panic("a Char"))
+    )
+    Example<Text> { input, output: "{input}ed" }
+  })
+
+  expect analogy.recommend_text(examples, max_votes: 199)
+    == List.filled_by(27, n => Recommendation {
+      settings: nth_settings(3 * n),
+      totals: Totals { right: 200, wrong: 0, declined: 0 },
+    })
+
+  expect analogy.recommend_text(examples, max_votes: 198).is_empty()
+}
+
 // The settings by their place in the order, which is a number of four digits in base 3.
 fn nth_settings(n: Int) -> Settings {
   distances: List<Size?> = [none, 2, 1]
