@@ -14,6 +14,8 @@ pub fn is_solvable<T: Equal + Copy + Owned>(first: [T], second: [T], third: [T])
   claim result == puzzle.has_solution()
 
   proof solvable_when_dealt(puzzle)
+  if deals_at_once(first, second, third) { return true }
+
   too_many = third.size + 1
 
   // needed[j] is the shortest start of `third` that, with second[..j], covers the symbols so far.
@@ -52,6 +54,30 @@ pub fn is_solvable<T: Equal + Copy + Owned>(first: [T], second: [T], third: [T])
     }
   }
 
+  true
+}
+
+// Tries just one way to deal `first`, which works for most examples that fit. A symbol goes to
+// `second` if it's next there, or else to `third`, or else to a later place in `second`.
+fn deals_at_once<T: Equal>(first: [T], second: [T], third: [T]) -> Bool {
+  spec puzzle = Puzzle<T> { first, second, third }
+  claim if result { can_deal(puzzle, first.size, second.size, third.size) }
+
+  var j = 0, k = 0
+  for i, symbol in first {
+    invariant can_deal(puzzle, i, j, k)
+
+    if second.get(j) != symbol and third[k..].find(symbol) is some(skipped) {
+      proof more_room_helps(puzzle, i, j, k, j, k + skipped)
+      k += skipped + 1
+    } else {
+      skipped = second[j..].find(symbol) else return false
+      proof more_room_helps(puzzle, i, j, k, j + skipped, k)
+      j += skipped + 1
+    }
+  }
+
+  proof more_room_helps(puzzle, first.size, j, k, second.size, third.size)
   true
 }
 

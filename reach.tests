@@ -6,6 +6,10 @@ expect not is_solvable("go".bytes, "went".bytes, "walk".bytes)
 // Every letter is there, but not in the right order.
 expect not is_solvable("go".bytes, "went".bytes, "dog".bytes)
 
+// The quick way to deal this gives its a to the third sequence, which leaves no place for its b.
+expect not deals_at_once("ab".bytes, "xa".bytes, "ba".bytes)
+expect is_solvable("ab".bytes, "xa".bytes, "ba".bytes)
+
 expect Reach.of("walk".bytes, "walked".bytes, "talk".bytes)?.budget == 2
 expect Reach.of("sing".bytes, "sang".bytes, "ring".bytes)?.budget == 2
 expect Reach.of("sing".bytes, "sang".bytes, "drink".bytes)?.budget == 3
