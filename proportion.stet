@@ -113,6 +113,17 @@ pub spec fn Puzzle.is_covered_by<T: Equal + Copy + Owned>(
   }
 }
 
+// Whether these are just the best solutions, each once.
+pub spec fn Puzzle.has_best<T: Equal + Copy + Owned>(self, solutions: [Solution<List<T>>]) -> Bool {
+  solutions.all_distinct(solution => solution.fourth)
+    and @is_covered_by(solutions.map(solution => solution.pieces), 0)
+    and every solution in solutions {
+      rebuilds(solution.pieces, @first, @second, @third, solution.fourth)
+        and is_balanced(@first, @second, @third, solution.fourth)
+        and @is_near_best(solution.pieces.size, 0)
+    }
+}
+
 pub spec data Cuttings<T> { all: List<List<Piece<List<T>>>> }
 
 // Whether these are cuttings near the best, each of a different fourth sequence.

@@ -5,11 +5,14 @@
 // same thing together. Each solution is therefore found once. It only steps where the Reach says
 // that the end can be reached, so there are no dead ends either.
 
-part proofs/goals, proofs/paths, proofs/work
+part shortcut, proofs/goals, proofs/paths, proofs/sketches, proofs/work
 
 import ./cuts { Cut, are_cuts, is_piece }
-import ./proportion { Cutting, Cuttings, Piece, Puzzle, Spelling, joined }
+import ./proportion {
+  Cutting, Cuttings, Piece, Puzzle, Solution, Spelling, counts_balance, joined, rebuilds,
+}
 import ./reach { Kind, Point, Reach }
+import ./similarity { ends_alike, shared_beginning, shared_ending }
 import ./walk
 
 // A proportion has more solutions than the caller allowed. Returning just some would hide ties.

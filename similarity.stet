@@ -59,8 +59,10 @@ spec fn after_shared_beginning<T: Equal>(stored: [T], input: [T]) -> Int {
   after_shared_beginning(stored[1..], input[1..])
 }
 
-fn shared_beginning<T: Equal>(a: [T], b: [T]) -> Size {
+pub fn shared_beginning<T: Equal>(a: [T], b: [T]) -> Size {
   claim b.size - result == after_shared_beginning(a, b)
+  claim result <= min(a.size, b.size) and a[..result] == b[..result]
+  claim result == min(a.size, b.size) or a[result] != b[result]
 
   var size = 0
   while size < min(a.size, b.size) and a[size] == b[size] { size += 1 }
@@ -68,8 +70,13 @@ fn shared_beginning<T: Equal>(a: [T], b: [T]) -> Size {
   size
 }
 
-fn shared_ending<T: Equal>(a: [T], b: [T]) -> Size {
+pub spec fn ends_alike<T: Equal>(a: [T], b: [T], size: Int) -> Bool {
+  0 <= size <= min(a.size, b.size) and a[a.size - size..] == b[b.size - size..]
+}
+
+pub fn shared_ending<T: Equal>(a: [T], b: [T]) -> Size {
   claim b.size - result == before_shared_ending(a, b)
+  claim result <= a.size and every size in result + 1..a.size + 1 { not ends_alike(a, b, size) }
 
   var size = 0
   while size < min(a.size, b.size) and a[a.size - 1 - size] == b[b.size - 1 - size] { size += 1 }
