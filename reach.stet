@@ -30,24 +30,29 @@ pub fn is_solvable<T: Equal + Copy + Owned>(first: [T], second: [T], third: [T])
     invariant past_next[third.size] == too_many and past_next[too_many] == too_many
     invariant needed[second.size] < too_many
 
+    var nearest = too_many
     for k in reverse 0..third.size {
       invariant every from in k..too_many + 1 { past_next[from] == past(third, symbol, from) }
+      invariant nearest == past_next[k]
 
-      past_next[k] = if third[k] == symbol { k + 1 } else { past_next[k + 1] }
+      if third[k] == symbol { nearest = k + 1 }
+      past_next[k] = nearest
     }
 
     var by_second = too_many
-    for j in 0..second.size + 1 {
+    for j, other in second {
       invariant every done in 0..j { needed[done] == third_needed(puzzle, i + 1, done) }
       invariant every left in j..needed.size { needed[left] == third_needed(puzzle, i, left) }
-      invariant j > second.size or by_second == needed_by_second(puzzle, i, j)
+      invariant by_second == needed_by_second(puzzle, i, j)
 
       proof next_needed(puzzle, i, j)
       before = needed[j]
       needed[j] = min(by_second, past_next[before])
-      if j < second.size and second[j] == symbol { by_second = before }
+      if other == symbol { by_second = before }
     }
 
+    proof next_needed(puzzle, i, second.size)
+    needed[second.size] = min(by_second, past_next[needed[second.size]])
     if needed[second.size] == too_many {
       proof fewer_can_be_dealt(puzzle, i + 1, first.size, second.size, third.size)
       return false
