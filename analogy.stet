@@ -2,7 +2,14 @@
 
 pub module
 
-part deciding, assessing, recommending, proofs/ballots, proofs/sharing, proofs/tally
+part deciding
+part assessing
+part recommending
+part memo
+part proofs/ballots
+part proofs/regrouping
+part proofs/sharing
+part proofs/tally
 
 import ./proportion { Cuttings, Puzzle, counts_balance, is_balanced, joined, rebuild, rebuilds }
 import ./reach { too_long }
@@ -186,7 +193,9 @@ pub fn predict<T: Key + Copy + Owned>(
   }
 
   chosen = electorate.choose(examples, input, voters, similarity)
-  candidates = take_vote(examples, input, chosen, max_solutions, max_votes, proof_only(poll))
+  var no_memo: Memo<T>? = none
+  candidates =
+    take_vote(examples, input, chosen, max_solutions, max_votes, edit no_memo, proof_only(poll))
   proof if poll.is_stored() { outcome.stored_is_repeated(poll, candidates) }
   best = ranking.shortened(candidates, top)
   proof ranking.closer_ranks_higher(best)
@@ -200,9 +209,12 @@ fn take_vote<T: Key + Copy + Owned>(
   chosen: [Voter],
   max_solutions: Size?,
   max_votes: Size?,
+  edit memo: Memo<T>?,
   poll: ProofOnly<Poll<T>>,
 ) -> List<Candidate<List<T>>> {
   proved require poll.examples == examples, poll.input == input, poll.has_voters(chosen)
+  proved require is_true_memo(memo, examples, input)
+  claim is_true_memo(memo, examples, input)
   claim terminates
   claim never panics except [too_long]
   claim before too_long(_) { has_huge(examples) or is_huge(input) }
@@ -245,6 +257,7 @@ fn take_vote<T: Key + Copy + Owned>(
       }
     }
 
+    invariant is_true_memo(memo, examples, input)
     invariant ballots.all.size == count_votes(tally)
     invariant are_ballots_of(poll, ballots.all, chosen[..turn])
     invariant every ballot in ballots.all { tally.has(ballot.output) }
@@ -253,7 +266,8 @@ fn take_vote<T: Key + Copy + Owned>(
 
     example = examples[voter.example]
     proof too_many_are_owed(poll, chosen, turn, ballots)
-    solutions = solve_within(example, input, max_solutions, quota)
+    solutions = recalled(edit memo, examples, voter.example, input, max_solutions, quota)
+      else solve_within(example, input, max_solutions, quota)
     proof voter_fits(poll, example)
     spec (before, best) = (tally, solutions)
     proof ballots_are_added(poll, chosen, turn, ballots, best)

@@ -66,8 +66,16 @@ pub fn decide<T: Key + Copy + Owned>(
   }
 
   chosen = electorate.choose(examples, input, settings.voters, settings.similarity)
-  prediction =
-    predict_by(examples, input, chosen, max_solutions, max_votes, proof_only(asked.poll()))
+  var no_memo: Memo<T>? = none
+  prediction = predict_by(
+    examples,
+    input,
+    chosen,
+    max_solutions,
+    max_votes,
+    edit no_memo,
+    proof_only(asked.poll()),
+  )
   answer = prediction.answer(settings)
   Decision { answer, candidates: ranking.shortened(prediction.candidates, top) }
 }
@@ -98,13 +106,24 @@ fn predict_by<T: Key + Copy + Owned>(
   chosen: [Voter],
   max_solutions: Size?,
   max_votes: Size?,
+  edit memo: Memo<T>?,
   poll: ProofOnly<Poll<T>>,
 ) -> Prediction<T> {
   proved require poll.examples == examples, poll.input == input, poll.has_voters(chosen)
+  proved require is_true_memo(memo, examples, input)
+  claim is_true_memo(memo, examples, input)
   claim result.is_for(poll, max_solutions, max_votes) and result.voter_count == chosen.size
 
   proof poll.counts_voters(chosen)
-  candidates = take_vote(examples, input, chosen, max_solutions, max_votes, poll) catch _ {
+  candidates = take_vote(
+    examples,
+    input,
+    chosen,
+    max_solutions,
+    max_votes,
+    edit memo,
+    poll,
+  ) catch _ {
     return Prediction { voter_count: chosen.size, is_over_limit: true, candidates: [] }
   }
 

@@ -113,9 +113,10 @@ pub spec fn Puzzle.is_covered_by<T: Equal + Copy + Owned>(
   }
 }
 
-// Whether these are just the best solutions, each once.
+// Whether there are solutions, and these are just the best, each once.
 pub spec fn Puzzle.has_best<T: Equal + Copy + Owned>(self, solutions: [Solution<List<T>>]) -> Bool {
-  solutions.all_distinct(solution => solution.fourth)
+  solutions.size > 0
+    and solutions.all_distinct(solution => solution.fourth)
     and @is_covered_by(solutions.map(solution => solution.pieces), 0)
     and every solution in solutions {
       rebuilds(solution.pieces, @first, @second, @third, solution.fourth)

@@ -105,6 +105,25 @@ fn model_best(all: [Recommendation], ceiling: Percentage) -> List<Recommendation
   best
 }
 
+// Some of the first store's voters have too many solutions for the shortcut. The second's have two.
+test "the totals are those of assessing, however many solutions a voter has" {
+  examples = store(
+    each(
+      "abcdefg:ab-cd-efg abcdefh:ab-cd-efh zbcdefh:zb-cd-efh 1234567:12-34-567",
+      "a-b-c:a/b-c a-b-d:a/b-d e-f-d:e/f-d 1-2-3:1-2/3",
+    )
+  )
+  max_solutions: Size? = each(none, some(1), some(2), some(28))
+  max_votes: Size? = each(none, some(2), some(5), some(40))
+  expect analogy.recommend_text(examples, 100, max_solutions, max_votes) == model_best(
+    List.filled_by(81, n => Recommendation {
+      settings: nth_settings(n),
+      totals: analogy.assess_text(examples, nth_settings(n), max_solutions, max_votes).totals,
+    }),
+    100,
+  )
+}
+
 test "the best are the model's, in any order of the examples" (seed: u32) {
   var rng = random.new(seed)
   examples = patterned_store(edit rng, 10)
