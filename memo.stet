@@ -5,7 +5,8 @@
 part of analogy
 
 // The best solutions of some examples, by their positions. They're moved to a prediction's votes
-// and back again, since to copy them would take longer than all the rest.
+// and back again, since to copy them would take longer than all the rest. An example that the
+// shortcut gave up on has an empty list, so that it isn't tried again.
 type Memo<T> = Map<Size, List<Solution<List<T>>>>
 
 // Returns a voter's best solutions from the memo, or else by the shortcut. It returns none if
@@ -30,7 +31,13 @@ fn recalled<T: Key + Copy + Owned>(
 
   edit kept = memo else return none
   example = examples[at]
-  solutions = try (kept.swap_remove(at) else search.find_few(example.input, example.output, input))
+  solutions =
+    kept.swap_remove(at) else search.find_few(example.input, example.output, input) else []
+  if solutions.is_empty() {
+    kept[at] = []
+    return none
+  }
+
   if max_solutions is some(most) and solutions.size > most { return none }
   if quota is some(votes) and solutions.size > votes.left { return none }
 

@@ -15,7 +15,9 @@ spec fn are_best_of<T: Key + Copy + Owned>(
   examples: [Example<List<T>>],
   input: [T],
 ) -> Bool {
-  every at, solutions in memo { is_best_of(solutions, examples, at, input) }
+  every at, solutions in memo {
+    solutions.is_empty() or is_best_of(solutions, examples, at, input)
+  }
 }
 
 spec fn is_best_of<T: Key + Copy + Owned>(
