@@ -24,10 +24,19 @@ fn main() {
     // 2. carryed, like jump
   }
 
-  // Symbols can be of any type that can be a Map's key, such as numbers, words or records.
+  // Symbols can also be numbers, words or records.
   Console.print("{analogy.solve([1, 2], [1, 2, 0], [7, 8])[0].fourth}")  // [7, 8, 0]
+
+  for solution in analogy.solve(words("the cat runs"), words("the cat ran"), words("a dog runs")) {
+    Console.print(solution.fourth.join(" "))  // a dog ran
+  }
 }
+
+// `.words()` gives Strs, which borrow from the sentence, so each is copied to a Text.
+fn words(sentence: Str) -> List<Text> { sentence.words().map(word => copy word) }
 ```
+
+A symbol's type has to be `Key + Copy + Owned`: it can be a Map's key, it can be copied, and it borrows nothing. Integers, Char and Text are accepted, and so are lists, tuples, variants and records of those. Floats aren't, and nor are Str, slices or anything that holds one, so copy those to a Text or a List first.
 
 `solve`, `predict`, `decide`, `assess` and `recommend` take lists of symbols. Each has a twin for texts, such as `solve_text`, where each Unicode code point is a symbol, and neither case nor accents are normalized. So a combining accent is its own symbol, and an answer can move it to another letter. To avoid that, normalize your texts, or pass lists of whole letters.
 

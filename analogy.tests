@@ -13,6 +13,13 @@ test "a symbol can be of any type" {
   expect solutions.map(solution => solution.fourth.join(" ")) == ["my cats sleep"]
 }
 
+test "a sentence's words are symbols once they're copied" {
+  [first, second, third] = ["the cat runs", "the cat ran", "a dog runs"].map(
+    sentence => sentence.words().map(word => copy word)
+  ) else panic("three sentences")
+  expect solve(first, second, third).map(solution => solution.fourth) == [["a", "dog", "ran"]]
+}
+
 test "three empty sequences have the empty solution, in no pieces" {
   expect solve<Int>([], [], []) == [Solution { fourth: [], pieces: [] }]
 }
