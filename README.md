@@ -170,12 +170,28 @@ Deciding takes as long as predicting. Assessing and recommending compare every i
 
 An assessment keeps every entry's votes, which took 1.8 GB in that last row. `max_votes` limits each entry, and not their sum.
 
-For input that you don't control, limit the length, and set `max_solutions` to solve or `max_votes` for the other calls. **Those options limit the answer's size, and not the time.** So unless the sequences are as short as words, also give the call limits of its own. It fails with a `tasks.StopReport` if it passes one.
+For input that you don't control, limit the length, and set `max_solutions` to solve or `max_votes` for the other calls. **Those options limit the answer's size, and not the time.** So unless the sequences are as short as words, also give the call limits of its own. In a native program, it then fails with a `tasks.StopReport` if it passes one.
 
 ```stet
 limits = tasks.Limits { cpu: :total(1s), memory: 256 << 20 }
 solutions = tasks.isolated(limits: limits, () => analogy.solve_text(a, b, c, max_solutions: 1000))
 ```
+
+**Those limits don't work in JavaScript or Wasm, which is what a web page uses.** There Stet either refuses that code, or runs the call to its end with no limit, however long it takes. So have a native server make the call, or run it in a worker, and end the worker when the time is up. A JavaScript host does that with a timer and `terminate()`. In a Stet page, `import worker` and race it against a sleep:
+
+```stet
+// This is none if the time runs out, which also ends the worker. A worker can't pass a failure on,
+// so here too many solutions give an empty list.
+solutions = await race(
+  () => await worker.run(() => analogy.solve_text(a, b, c, max_solutions: 1000) catch _ { [] }),
+  () => {
+    await sleep(1s)
+    none
+  },
+)
+```
+
+Nothing limits a worker's memory, so still limit the length. In JavaScript, even 50 symbols can take 2 seconds.
 
 ## What's proved
 These hold for sequences of any length and stores of any size, if the symbols are of a kind that's listed under "Where the proofs stop". A call that passes one of your limits fails or declines, so the rules about its answer don't apply. The claims are at the top of each function in analogy.stet, deciding.stet, assessing.stet and recommending.stet, apart from those that compare calls, which are in proved.stet.
