@@ -17,7 +17,10 @@ fn main() {
     Example { input: "jump", output: "jumped" },
   ]
 
-  for candidate in analogy.predict_text(verbs, "carry", similarity: :ending, max_votes: 100_000) {
+  candidates = analogy.predict_text(
+    verbs, "carry", similarity: :ending, max_solutions: 100, max_votes: 100_000,
+  )
+  for candidate in candidates {
     like = candidate.votes.map(vote => verbs[vote.example].input).join(" and ")
     Console.print("{candidate.rank}. {candidate.output}, like {like}")
     // 1. carried, like marry and hurry
@@ -97,7 +100,8 @@ pairs = [
 verbs = pairs.map(((input, output)) => Example<Text> { input, output })
 
 // At most 10% of the accepted answers may be wrong.
-[best, ..] = analogy.recommend_text(verbs, ceiling: 10, max_votes: 100_000) else {
+recommended = analogy.recommend_text(verbs, ceiling: 10, max_solutions: 100, max_votes: 100_000)
+[best, ..] = recommended else {
   Console.print("no settings are good enough")
   return
 }
@@ -106,7 +110,8 @@ verbs = pairs.map(((input, output)) => Example<Text> { input, output })
 Console.print("{best.totals.right} right, {best.totals.wrong} wrong")  // 3 right, 0 wrong
 
 for verb in ["hop", "jump"] {
-  match analogy.decide_text(verbs, verb, best.settings, max_votes: 100_000).answer {
+  decision = analogy.decide_text(verbs, verb, best.settings, max_solutions: 100, max_votes: 100_000)
+  match decision.answer {
     :accepted(past) => Console.print("{verb}: {past}")           // hop: hopped
     :declined(reason) => Console.print("{verb}: {reason.name}")  // jump: too_far
   }
@@ -115,7 +120,7 @@ for verb in ["hop", "jump"] {
 
 **New inputs may do worse than the totals suggest.** The settings were picked because they did best on this very store, which can be luck, above all in a small one. New inputs may also be less like the stored ones than those are like each other. So the ceiling is no promise about them: the settings above got none wrong, and yet accept "toied" for "toy".
 
-`decide`, `assess` and `recommend` all take `max_solutions` and `max_votes`, which apply to each prediction separately. Passing one declines that input, and doesn't fail the call.
+`decide`, `assess` and `recommend` all take `max_solutions` and `max_votes`, which apply to each prediction separately. Passing one declines that input, and doesn't fail the call. Set both, as here, and see "Size" for what they save and cost.
 
 ### Deciding
 `decide(examples, input, settings)` predicts as `predict` does, and returns a `Decision { answer, candidates }`. The answer is `:accepted(output)`, which is the only candidate of rank 1, or `:declined(reason)`. The candidates are those of the prediction, or none if it was over a limit. `decide` also takes `top`, which shortens them in the same way and never changes the answer. It isn't one of the settings.
@@ -170,7 +175,16 @@ Deciding takes as long as predicting. Assessing and recommending compare every i
 
 An assessment keeps every entry's votes, which took 1.8 GB in that last row. `max_votes` limits each entry, and not their sum.
 
-For input that you don't control, limit the length, and set `max_solutions` to solve or `max_votes` for the other calls. **Those options limit the answer's size, and not the time.** So unless the sequences are as short as words, also give the call limits of its own. In a native program, it then fails with a `tasks.StopReport` if it passes one.
+**For a store, set both `max_solutions` and `max_votes`.** Short codes, or one stray example, can give each voter thousands of solutions, and a limit on votes alone lets every prediction work through 100,000 of them.
+
+| Recommending with `max_votes: 100_000` | Alone | With `max_solutions: 100` too |
+|-|-|-|
+| 60 MAC addresses that get colons | 39 s | 0.1 s |
+| 2,000 words from a to z that get "ed", with one output replaced by 300 random letters | 73 s | 1.5 s |
+
+That has a cost. An input that's over a limit is declined, even if just one of its voters has too many solutions, so a tight limit loses right answers. In the second row, the best settings got 1,997 right without the limit on solutions, and 1,995 with it. A limit that's below what most voters need declines most inputs. So assess your store, and count the entries that are declined as `:over_limit`.
+
+For input that you don't control, limit the length, and set `max_solutions` to solve and both options for the other calls. **Those options limit the answer's size, and not the time.** So unless the sequences are as short as words, also give the call limits of its own. In a native program, it then fails with a `tasks.StopReport` if it passes one.
 
 ```stet
 limits = tasks.Limits { cpu: :total(1s), memory: 256 << 20 }

@@ -49,4 +49,13 @@ fn main() {
     best.size == 27
       and best.all(one => one.settings.greatest_distance is none and one.totals.right == 2000)
   })
+
+  // One stray output has a great many solutions for most inputs, and takes a minute without a
+  // limit.
+  var spoiled = copy regular
+  spoiled[0].output = List.filled_by(30, _ => word(edit rng)).join("")
+  timed("recommending with both limits", () => {
+    best = analogy.recommend_text(spoiled, max_solutions: 100, max_votes: 100_000)
+    best.size > 0 and best.all(one => one.totals.right >= 1990)
+  })
 }

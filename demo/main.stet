@@ -39,14 +39,17 @@ fn print_decisions() {
   ]
   verbs = pairs.map(((input, output)) => Example<Text> { input, output })
 
-  [best, ..] = analogy.recommend_text(verbs, ceiling: 10, max_votes: 100_000) else {
+  recommended = analogy.recommend_text(verbs, ceiling: 10, max_solutions: 100, max_votes: 100_000)
+  [best, ..] = recommended else {
     Console.print("no settings are good enough")
     return
   }
 
   Console.print("{best.totals.right} right, {best.totals.wrong} wrong")
   for verb in ["hop", "jump", "toy"] {
-    match analogy.decide_text(verbs, verb, best.settings, max_votes: 100_000).answer {
+    decision =
+      analogy.decide_text(verbs, verb, best.settings, max_solutions: 100, max_votes: 100_000)
+    match decision.answer {
       :accepted(past) => Console.print("{verb}: {past}")
       :declined(reason) => Console.print("{verb}: {reason.name}")
     }
