@@ -1,7 +1,7 @@
 # Notes
 
 ## Open questions about the spec
-- **May asking for N candidates cut through a tie?** Here it doesn't, so the list can be longer than N. The ticket asks for "the best N" and says nothing of ties, while SPEC.md and rule 4 have tied candidates all reported. So those that tie with the Nth come too: with sing:sang and ping:pinged, wanting 1 for "ring" gives both "rang" and "ringed". It matters for dates that get dashes: in a made-up store of 60 such file names, wanting 3 typically gave 13 candidates in place of 197, and once 286. The alternative is exactly N, which needs an exception to that rule. A tied leader would then look like the only one, and the order of the examples would pick it.
+- **How many solutions are "a few", in the promise of 15 seconds for recommending?** Here it's up to three or so. It only matters in an alphabet so large that the whole store votes, where each further solution adds about 2.5 seconds. So 2,000 Chinese words that get a dash in the middle, with 11 solutions a voter, take 32 seconds. To cover those, recommending would have to count votes without building them, in code and proofs of its own.
 
 ## Rules that must always hold
 1. For every symbol, its count in the first and fourth sequences equals its count in the second and third.
@@ -18,13 +18,14 @@
 12. If I ask for fewer candidates, I get the start of the list that I'd get otherwise, with the same ranks and votes.
 13. Asking for fewer candidates never changes an accepted output, a reason for declining, or whether a prediction fails.
 14. Of two candidates with equal votes, the one with the closer vote ranks higher.
+15. Recommending for 2,000 ten-letter words whose voters have a few solutions each takes under 15 seconds, in any alphabet.
 
 ## Other rules
 - "Most similar" means edit distance, unless the caller asks for endings or beginnings.
 - Where pieces decide between two candidates, each counts its analogy with the fewest, which needn't be its closest vote.
 - An example that doesn't fit gives up its place to the next closest, however far away that is.
 - Ties are never cut short. There's no limit unless the caller sets one, and passing it never returns a part.
-- Long runs of one symbol may be slow, whatever limits are passed.
+- Long runs of one symbol may be slow, whatever limits are passed. In a large alphabet, even a run of eight that the examples shorten can take recommending past its 15 seconds.
 - In a text, a combining accent is its own symbol.
 - An example that's stored twice votes twice, and is two of the voters that a share is out of.
 - A prediction that passes both `max_solutions` and `max_votes` may fail with either.
@@ -37,4 +38,3 @@
 - In recommending, a limit applies to each prediction separately, so an input can be over it with 5 voters and accepted with 1.
 - A least share or a ceiling outside 0 to 100 is the caller's mistake, as 0 voters is, and its type refuses it. `Percentage.of` checks a number that comes from outside.
 - Wanting 0 candidates is refused in the same way, and `CandidateCount.of` checks a number from outside.
-- The 15 seconds for recommending on 2,000 ten-letter words cover stores whose voters have a few solutions each. Others can take longer.

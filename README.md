@@ -166,14 +166,23 @@ The package suits short sequences, such as words, codes and names. Its memory gr
 
 Deciding takes as long as predicting. Assessing and recommending compare every input with every example, so their time grows with the square of the store, and with the number of votes. These were measured with `stet build` on a machine that takes about twice as long for the table above. `stet run` doesn't optimize, and takes over twice as long.
 
-| For 2,000 random ten-letter words | Assessing | Recommending |
+| For 2,000 random ten-letter words from a to z | Assessing | Recommending |
 |-|-|-|
-| Each gets "ed" | 1 to 2 s | 4 to 7 s |
+| Each gets "ed" | 1 to 2 s | 1 to 2 s |
 | The outputs are unrelated, so little fits | 1 s | 2 s |
-| Each gets a dash in the middle, so a voter has up to 11 solutions | 2 to 3 s | 11 to 12 s |
-| Each gets two dashes, so a voter has up to 66 | 8 s | 50 s, or 1 s with `max_solutions: 10` |
+| Each gets a dash in the middle, so a voter has up to 11 solutions | 2 to 3 s | 3 s |
+| Each gets two dashes, so a voter has up to 66 | 8 s | 50 s, or 1 to 2 s with `max_solutions: 10` |
 
 An assessment keeps every entry's votes, which took 1.8 GB in that last row. `max_votes` limits each entry, and not their sum.
+
+In a large alphabet, most words share nothing, so the whole store often ties and votes. Recommending has a quick way with voters that have few solutions. Assessing doesn't, since it returns every vote.
+
+| For 2,000 random words of ten Chinese characters | Assessing | Recommending |
+|-|-|-|
+| From 3,000 characters, and each gets "ed" | 3 s | 3 to 5 s |
+| The same from 20,000 | 49 s | 4 to 5 s |
+| From 3,000, and a letter changes that's in each word three times, so a voter has 3 solutions | 12 s | 9 s |
+| From 3,000, and each gets a dash in the middle, so a voter has 11 | 9 s | 32 s |
 
 **For a store, set both `max_solutions` and `max_votes`.** Short codes, or one stray example, can give each voter thousands of solutions, and a limit on votes alone lets every prediction work through 100,000 of them.
 
@@ -253,13 +262,14 @@ Of every call:
 - Given enough time and memory, it ends, and doesn't panic unless a sequence has over 16 million symbols.
 
 ### Where the proofs stop
-- They cover five kinds of symbol: Char (which the `_text` twins use), u8, Int, Text and one sample record of a Text and an Int. The same code runs for any other kind, such as a record of your own, but nothing here proves it. For those, it's still checked on every call that the pieces rebuild the sequences.
+- They cover five kinds of symbol: Char (which the `_text` twins use), u8, Int, Text and one sample record of a Text and an Int. The same code runs for any other kind, such as a record of your own, but nothing here proves it. For those, it's still checked on every call that returns pieces that they rebuild the sequences.
 - They say nothing of time or memory. A call can take minutes on short codes, or fill the memory on sequences of 1,000 symbols. "Size" shows how to limit both.
 - They rest on definitions that are written apart from the code, and that a reviewer should read: a proportion in proportion.stet, the distances in similarity.stet, who votes in electorate.stet and outcome.stet, what's better and what `top` keeps in ranking.stet, the reasons in question.stet, verdicts and totals in trial.stet, and the best settings in merit.stet. walk.stet and proofs/ only hold the reasoning.
 
 ## What's only tested
 - The defaults of the options and the settings.
-- That recommending for 2,000 ten-letter words takes under 15 seconds, if their voters have a few solutions each. test/speed.sh checks that for the first two of those stores under "Size".
+- That recommending for 2,000 ten-letter words takes under 15 seconds, in any alphabet, if their voters have a few solutions each. test/speed.sh and test/alphabets.sh check that for stores whose voters have one, and slow/alphabets.sh does so for alphabets of up to 20,000. The other times under "Size" were measured by hand.
+- That the first example runs as it's shown, which test/readme.sh checks.
 - Which of a solution's shortest cuttings is returned, such as that walk to walked reads as adding "ed".
 - That a limit stops the search early, before it holds all the ties.
 - The wording of the failures, and `piece.part` on texts.
