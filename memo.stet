@@ -58,11 +58,7 @@ fn keep_solutions<T: Key + Copy + Owned>(
   edit kept = memo else return
   regrouped = by_voter(candidates)
   proof voters_have_best(poll, old candidates, regrouped)
-  for at, solutions in take regrouped {
-    invariant are_best_of(kept, poll.examples, poll.input)
-
-    kept[at] = solutions
-  }
+  for at, solutions in take regrouped { kept[at] = solutions }
 }
 
 fn by_voter<T: Key + Copy + Owned>(take candidates: List<Candidate<List<T>>>) -> Memo<T> {

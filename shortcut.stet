@@ -32,7 +32,6 @@ pub fn find_few<T: Key + Copy + Owned>(
   var shortcut = Shortcut { first, second, third, earliest: [] }, tries: Size = most_tries
   for fewer in 0..most_tries {
     invariant identical(shortcut.puzzle(), puzzle) and shortcut.earliest.size == fewer
-    invariant shortcut.has_true_starts()
     invariant every goal: Goal<T> { not walk.spells_in(puzzle, goal.fourth, fewer) }
 
     shortcut.add_piece()
@@ -41,8 +40,6 @@ pub fn find_few<T: Key + Copy + Owned>(
       proof first_found_are_best(shortcut, found)
       return found
     }
-
-    proof nothing_is_spelled(shortcut, found)
   }
 
   none
@@ -76,14 +73,7 @@ fn start_of_ending_in<T: Equal>(symbols: [T], other: [T]) -> Size {
   claim result <= symbols.size and has_no_longer_ending(symbols, other, result)
 
   var longest = 0
-  for end in 0..other.size + 1 {
-    invariant 0 <= longest <= symbols.size
-    invariant every seen in 0..end {
-      every size in longest + 1..symbols.size + 1 { not ends_alike(symbols, other[..seen], size) }
-    }
-
-    longest = max(longest, shared_ending(symbols, other[..end]))
-  }
+  for end in 0..other.size + 1 { longest = max(longest, shared_ending(symbols, other[..end])) }
 
   symbols.size - longest
 }
@@ -97,7 +87,6 @@ fn Shortcut.find<T: Key + Copy + Owned>(self, edit tries: Size) -> List<Solution
   var sketches = @starts(), found = List<Solution<List<T>>>()
   while sketches.pop() is some(sketch) {
     invariant @are_live(sketches) and @are_true(found) and @misses_nothing(sketches, found)
-    invariant found.size <= most_found
     decreases tries
 
     if tries == 0 { return none }
@@ -119,7 +108,6 @@ fn Shortcut.starts<T: Key + Copy + Owned>(self) -> List<Sketch<T>> {
 
   var sketches = List<Sketch<T>>()
   for at, kind in Kind.all {
-    invariant sketches.size <= at and @are_live(sketches)
     invariant every goal: Goal<T> {
       every done in Kind.all[..at] {
         if @is_wanted(goal) and leads_to(@puzzle(), Point.start(done), 1, goal) {
@@ -130,7 +118,6 @@ fn Shortcut.starts<T: Key + Copy + Owned>(self) -> List<Sketch<T>> {
 
     if @may_finish(Point.start(kind), 1) {
       path = Path.start(kind)
-      proof starts_truly(@puzzle(), path)
       sketches.push(Sketch { path, spelled: [] })
     }
   }
@@ -183,15 +170,12 @@ fn Shortcut.go_on<T: Key + Copy + Owned>(
   least = max(@next_start(point.kind, sketch.path.pieces) - point.first, 0)
   most = @most_matched(point)
   copyable = @copied(point.kind).size - point.copied
-  proof ends_are_within(self, sketch, least, most)
   for matched in least..most + 1 {
-    invariant tries <= old tries and @are_live(sketches)
     invariant @have_opened(old sketches, sketches, sketch, matched, 0)
 
     if tries <= copyable { return false }
     tries -= copyable + 1
     for copied in 0..copyable + 1 {
-      invariant @are_live(sketches)
       invariant @have_opened(old sketches, sketches, sketch, matched, copied)
 
       @open(sketch, matched, copied, edit sketches)

@@ -70,11 +70,7 @@ pub proof fn closer_ranks_higher<S>(candidates: [Candidate<S>]) {
         if beats(other.votes, near.votes) { beats(other.votes, far.votes) }
       } by {
         standing_orders(other.votes, near.votes)
-        standing_orders(near.votes, far.votes)
-        standing_orders(other.votes, far.votes)
       }
-
-      prove not beats(near.votes, near.votes)
     }
   }
 }

@@ -103,7 +103,6 @@ proof fn voters_have_best<T: Key + Copy + Owned>(
   claim are_best_of(memo, poll.examples, poll.input)
 
   prove every at, solutions in memo { is_best_of(solutions, poll.examples, at, poll.input) } by {
-    prove is_voted_for(solutions[0], at, candidates)
     voter_has_best(poll, candidates, at, solutions)
   }
 }

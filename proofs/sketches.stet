@@ -59,7 +59,6 @@ proof fn piece_matches<T: Equal>(puzzle: Puzzle<T>, i: Int, j: Int, k: Int, late
   claim if walk.finishes(puzzle, i, j, k, later) and i <= end { matches(puzzle, i, j, end - i) }
 
   if walk.finishes(puzzle, i, j, k, later) and i < end {
-    prove not walk.finishes(walk.swapped(puzzle), i, k, j, later - 1)
     if walk.can_match(puzzle, i, j) and walk.finishes(puzzle, i + 1, j + 1, k, later) {
       piece_matches(puzzle, i + 1, j + 1, k, later, end)
     } else {
@@ -82,7 +81,6 @@ proof fn last_piece_starts_from<T: Equal>(puzzle: Puzzle<T>, start: Int) {
     }
   } by {
     last_piece_matches(puzzle, i, j, k)
-    prove not ends_alike(puzzle.first, puzzle.second, puzzle.first.size - i)
   }
 }
 
@@ -97,9 +95,6 @@ proof fn piece_starts_from<T: Equal>(puzzle: Puzzle<T>, later: Int, end: Int, st
     }
   } by {
     piece_matches(puzzle, i, j, k, later, end)
-    if matches(puzzle, i, j, end - i) {
-      prove not ends_alike(puzzle.first[..end], puzzle.second[..j + end - i], end - i)
-    }
   }
 }
 
@@ -221,25 +216,6 @@ spec fn can_cross<T: Equal>(puzzle: Puzzle<T>, start: Point, matched: Int, copie
     and 0 <= copied <= facing.third.size - start.copied
 }
 
-proof fn ends_are_within<T: Equal>(
-  shortcut: Shortcut<T>,
-  sketch: Sketch<T>,
-  least: Int,
-  most: Int,
-) {
-  spec point = sketch.path.point
-  spec facing = point.kind.facing(shortcut.puzzle())
-  spec later = shortcut.earliest.size - sketch.path.pieces
-
-  require least == 0 or starts_from(walk.swapped(facing), later - 1, point.first + least)
-  require later > 0, matches(facing, point.first, point.matched, most)
-  require not walk.can_match(facing, point.first + most, point.matched + most)
-
-  claim every goal: Goal<T> {
-    if shortcut.leads_to(sketch, goal) { least <= shortcut.piece_for(sketch, goal).0 <= most }
-  }
-}
-
 proof fn crosses_truly<T: Equal>(
   puzzle: Puzzle<T>,
   sketch: Sketch<T>,
@@ -259,23 +235,6 @@ proof fn crosses_truly<T: Equal>(
     == sketch.spelled + start.kind.facing(puzzle).third[start.copied..start.copied + copied]
 
   claim next.path.has_spelled(puzzle, next.spelled)
-
-  crosses(puzzle, sketch.spelled, sketch.path, end.switched())
-  switches_truly(puzzle, next.spelled, Path { ..sketch.path, point: end.switched() }, next.path)
-}
-
-// A path can match and copy its way to a later point of its piece.
-proof fn crosses<T: Equal>(puzzle: Puzzle<T>, spelled: [T], path: Path, end: Point) {
-  spec start = path.point
-
-  require path.has_spelled(puzzle, spelled), end.kind == start.kind
-  require end.first - start.first == end.matched - start.matched
-  require can_cross(puzzle, start, end.first - start.first, end.copied - start.copied)
-
-  claim Path { ..path, point: end }.has_spelled(
-    puzzle,
-    spelled + start.kind.facing(puzzle).third[start.copied..end.copied],
-  )
 }
 
 // The last piece matches and copies all that's left.
@@ -302,26 +261,6 @@ proof fn last_piece_is_forced<T: Equal>(shortcut: Shortcut<T>, sketch: Sketch<T>
     second: shortcut.second.size,
     third: shortcut.third.size,
   })
-
-  crosses(puzzle, sketch.spelled, sketch.path, Point {
-    kind: point.kind,
-    first: facing.first.size,
-    matched: facing.second.size,
-    copied: facing.third.size,
-  })
-}
-
-proof fn nothing_is_spelled<T: Equal + Copy + Owned>(
-  shortcut: Shortcut<T>,
-  found: [Solution<List<T>>],
-) {
-  spec count = shortcut.earliest.size
-
-  require shortcut.misses_nothing([], found), found.is_empty()
-
-  claim every goal: Goal<T> { not walk.spells_in(shortcut.puzzle(), goal.fourth, count) } by {
-    prove not shortcut.is_wanted(Goal<T> { fourth: goal.fourth, pieces: count })
-  }
 }
 
 // If nothing can be spelled in fewer pieces, what's found in this many is the best.
@@ -345,7 +284,6 @@ proof fn first_found_are_best<T: Equal + Copy + Owned>(
       walk.cutting_is_walk(puzzle, cutting.pieces)
       walk.more_pieces_spell(puzzle, goal.fourth, 0, 0, 0, goal.pieces - 1, count - 2)
       walk.more_pieces_spell(walk.swapped(puzzle), goal.fourth, 0, 0, 0, goal.pieces - 1, count - 2)
-      prove not walk.spells_in(puzzle, goal.fourth, count - 1)
     }
   }
 
@@ -371,8 +309,6 @@ proof fn first_found_are_best<T: Equal + Copy + Owned>(
     if puzzle.is_cut_by(cutting.pieces) and puzzle.is_near_best(cutting.pieces.size, 0) {
       prove puzzle.is_cut_by(Cutting<T> { pieces: found[0].pieces }.pieces)
       walk.cutting_is_walk(puzzle, cutting.pieces)
-      goal = Goal<T> { fourth: joined(cutting.pieces, :fourth), pieces: count }
-      prove shortcut.is_wanted(goal) and has_fourth(found, goal.fourth)
     }
   }
 }
