@@ -1,16 +1,11 @@
-const verbs = [
-  ("walk", "walked"),
-  ("talk", "talked"),
-  ("take", "took"),
-  ("jump", "jumped"),
-  ("stalk", "stalked"),
-  ("bake", "baked"),
-]
+import ./tests/stores { as_bytes, store }
+
+const verbs = "walk:walked talk:talked take:took jump:jumped stalk:stalked bake:baked"
 
 fn voters(input: Str, wanted: VoterCount, similarity: Similarity = :edits) -> List<Text> {
-  examples = verbs.map(((x, y)) => Example { input: copy x.bytes, output: copy y.bytes })
-  choose(examples, input.bytes, wanted, similarity)
-    .map(voter => "{verbs[voter.example].0} {voter.distance}")
+  examples = store(verbs)
+  choose(as_bytes(examples), input.bytes, wanted, similarity)
+    .map(voter => "{examples[voter.example].input} {voter.distance}")
 }
 
 test "the closest examples vote, along with any that are just as close" {
@@ -33,7 +28,7 @@ test "the caller says what closest means" {
 }
 
 test "fewer voters can be taken from the start of those that were chosen" {
-  examples = verbs.map(((x, y)) => Example { input: copy x.bytes, output: copy y.bytes })
+  examples = as_bytes(store(verbs))
   (input, similarity) = (each("balk", "tako", "talk", "x").bytes, each(Similarity.all))
   wanted: VoterCount = each(1..=5)
   expect first_voters(choose(examples, input, 5, similarity), wanted)

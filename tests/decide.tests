@@ -4,9 +4,9 @@ import analogy { Answer, Decision, Settings }
 import random
 import ./model { Letter }
 import ./predict { beats, model_ballots }
-import ./stores { Store, as_bytes, patterned_store, random_limit, random_settings, shuffled, store }
-
-const carry_store = "marry:married hurry:hurried jump:jumped"
+import ./stores {
+  Store, as_bytes, carry_store, patterned_store, random_limit, random_settings, shuffled, store,
+}
 
 fn ranks(decision: Decision<Text>) -> List<(Int, Text)> {
   decision.candidates.map(candidate => (candidate.rank, candidate.output))

@@ -1,17 +1,7 @@
 // Pins each option's default, and each limit at its edge, for lists and for texts alike.
 
 import analogy { Candidate, Example, Similarity, TooManySolutions, TooManyVotes }
-
-fn stored(pairs: [(Str, Str)]) -> List<Example<Text>> {
-  pairs.map(((input, output)) => Example<Text> { input, output })
-}
-
-fn as_lists(examples: [Example<Text>]) -> List<Example<List<u8>>> {
-  examples.map(example => Example {
-    input: copy example.input.bytes,
-    output: copy example.output.bytes,
-  })
-}
+import ./stores { as_bytes, store }
 
 fn voters<S>(candidates: [Candidate<S>]) -> List<Size> {
   candidates.flat_map(candidate => candidate.votes.map(vote => vote.example)).sorted()
@@ -19,16 +9,16 @@ fn voters<S>(candidates: [Candidate<S>]) -> List<Size> {
 
 test "three examples vote unless the caller says otherwise" {
   // No two are equally far from "a", so no tie adds a voter.
-  examples = stored([("ab", "ab"), ("abb", "abb"), ("abbb", "abbb"), ("abbbb", "abbbb")])
+  examples = store("ab:ab abb:abb abbb:abbb abbbb:abbbb")
   expect analogy.default_voters == 3
   expect voters(analogy.predict_text(examples, "a")) == [0, 1, 2]
-  expect voters(analogy.predict(as_lists(examples), "a".bytes)) == [0, 1, 2]
+  expect voters(analogy.predict(as_bytes(examples), "a".bytes)) == [0, 1, 2]
 }
 
 test "closest means fewest edits unless the caller says otherwise" {
   // Each measure picks a different one of these.
-  examples = stored([("xbcx", "xbcx"), ("xxxxxbcd", "xxxxxbcd"), ("abcxxxxx", "abcxxxxx")])
-  lists = as_lists(examples)
+  examples = store("xbcx:xbcx xxxxxbcd:xxxxxbcd abcxxxxx:abcxxxxx")
+  lists = as_bytes(examples)
   expect voters(analogy.predict_text(examples, "abcd", voters: 1)) == [0]
   expect voters(analogy.predict(lists, "abcd".bytes, voters: 1)) == [0]
 
@@ -43,11 +33,11 @@ type Call = solve | solve_text | predict | predict_text
 // Returns the number of answers to a puzzle whose two dashes can go among four digits in 15 ways.
 fn dashed(call: Call, limit: Size) -> Size {
   (first, second, third) = ("abc", "a-b-c", "0123")
-  examples = stored([(first, second)])
+  examples = store("{first}:{second}")
   match call {
     :solve => analogy.solve(first.bytes, second.bytes, third.bytes, max_solutions: limit).size
     :solve_text => analogy.solve_text(first, second, third, max_solutions: limit).size
-    :predict => analogy.predict(as_lists(examples), third.bytes, max_solutions: limit).size
+    :predict => analogy.predict(as_bytes(examples), third.bytes, max_solutions: limit).size
     :predict_text => analogy.predict_text(examples, third, max_solutions: limit).size
   }
 }
@@ -62,10 +52,10 @@ test "a limit that's high enough loses nothing" {
 }
 
 test "a prediction's limit is for each voter, and an example that doesn't vote can't break it" {
-  both_vote = stored([("abc", "a-b-c"), ("abc", "a+b+c")])
+  both_vote = store("abc:a-b-c abc:a+b+c")
   expect analogy.predict_text(both_vote, "0123", max_solutions: 15).size == 30
 
-  one_votes = stored([("abc", "a-b-c"), ("012", "012")])
+  one_votes = store("abc:a-b-c 012:012")
   expect voters(analogy.predict_text(one_votes, "0123", voters: 1, max_solutions: 1)) == [1]
 }
 
@@ -89,7 +79,7 @@ test "a short input can't make a prediction with limits fill the memory" {
 }
 
 test "a limit on votes also stops one example that has billions of ties" {
-  examples = stored([("abcdefghijklm", "a-b-c-d-e-f-g-h-i-j-k-l-m")])
+  examples = store("abcdefghijklm:a-b-c-d-e-f-g-h-i-j-k-l-m")
   expect analogy.predict_text(examples, "0123456789".repeat(6), max_votes: 100) fails TooManyVotes {
     limit: 100,
   }

@@ -3,10 +3,11 @@
 import analogy { Candidate, Example, Similarity, Term, TooManySolutions, TooManyVotes, VoterCount }
 import random
 import ./model { Letter }
+import ./stores { Store, random_store, shuffled }
 
 // Words are short here, so that examples often tie, repeat, or have the very input.
-type Word = List<Letter> where it.size <= 3
-type Store = List<Example<Word>> where it.size <= 8
+type ShortWord = List<Letter> where it.size <= 3
+type SmallStore = List<Example<ShortWord>> where it.size <= 8
 type Voters = Int where 1 <= it <= 4
 
 pub data Ballot { output: List<Letter>, example: Int, distance: Int, pieces: Int }
@@ -56,7 +57,7 @@ pub fn beats(a: [Ballot], b: [Ballot]) -> Bool {
   a.any(x => b.all(y => x.pieces < y.pieces))
 }
 
-fn widened(store: Store) -> List<Example<List<Letter>>> {
+fn widened(store: SmallStore) -> Store {
   store.map(example => Example<List<Letter>> { input: example.input, output: example.output })
 }
 
@@ -87,22 +88,12 @@ fn expect_as_model(
 }
 
 test "votes and ranks are the model's" (
-  store: Store,
-  input: Word,
+  store: SmallStore,
+  input: ShortWord,
   voters: Voters,
   similarity: Similarity,
 ) {
   expect_as_model(widened(store), input, voters, similarity)
-}
-
-fn random_store(edit rng: random.Rng, size: Int, longest: Int) -> List<Example<List<Letter>>> {
-  var examples = List<Example<List<Letter>>>()
-  for _ in 0..size {
-    input = model.random_word(edit rng, longest)
-    examples.push(Example { input, output: model.random_word(edit rng, longest) })
-  }
-
-  examples
 }
 
 // About half of these inputs are stored, anywhere in the list.
@@ -166,36 +157,36 @@ fn results(candidates: [Candidate<List<Letter>>]) -> Map<List<Letter>, (Int, Int
 }
 
 test "the order of the examples changes no rank or count" (
-  store: Store,
-  input: Word,
+  store: SmallStore,
+  input: ShortWord,
   voters: Voters,
   similarity: Similarity,
   seed: u8,
 ) {
   examples = widened(store)
-  var shuffled = copy examples, rng = random.new(seed)
-  rng.shuffle(edit shuffled)
-  expect results(analogy.predict(shuffled, input, voters, similarity))
+  var rng = random.new(seed)
+  reordered = shuffled(edit rng, examples)
+  expect results(analogy.predict(reordered, input, voters, similarity))
     == results(analogy.predict(examples, input, voters, similarity))
 }
 
 test "nor does it change whether a limit is passed" (
-  store: Store,
-  input: Word,
+  store: SmallStore,
+  input: ShortWord,
   voters: Voters,
   similarity: Similarity,
   seed: u8,
 ) {
   examples = widened(store)
-  var shuffled = copy examples, rng = random.new(seed)
-  rng.shuffle(edit shuffled)
+  var rng = random.new(seed)
+  reordered = shuffled(edit rng, examples)
   (max_solutions, max_votes) = (Size(rng.below(5)), Size(rng.below(10)))
-  expect (analogy.predict(shuffled, input, voters, similarity, max_solutions, max_votes) fails _)
+  expect (analogy.predict(reordered, input, voters, similarity, max_solutions, max_votes) fails _)
     == (analogy.predict(examples, input, voters, similarity, max_solutions, max_votes) fails _)
 }
 
 test "a stored input gets its stored outputs and no others" (
-  store: Store,
+  store: SmallStore,
   voters: Voters,
   similarity: Similarity,
 ) {

@@ -1,10 +1,12 @@
-// Stores and settings for the tests of deciding, assessing and recommending.
+// The stores and settings that several files of tests use.
 
 import analogy { Example, Settings, Similarity }
 import random
 import ./model { Letter }
 
 pub type Store = List<Example<List<Letter>>>
+
+pub const carry_store = "marry:married hurry:hurried jump:jumped"
 
 // Reads examples that are written as "walk:walked go:went".
 pub fn store(pairs: Str) -> List<Example<Text>> {
@@ -19,6 +21,16 @@ pub fn as_bytes(examples: [Example<Text>]) -> List<Example<List<u8>>> {
     input: copy example.input.bytes,
     output: copy example.output.bytes,
   })
+}
+
+pub fn random_store(edit rng: random.Rng, size: Int, longest: Int) -> Store {
+  var examples = Store()
+  for _ in 0..size {
+    input = model.random_word(edit rng, longest)
+    examples.push(Example { input, output: model.random_word(edit rng, longest) })
+  }
+
+  examples
 }
 
 // Most examples follow one of a few patterns, so that voters often agree. Some inputs repeat.

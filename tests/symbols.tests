@@ -4,6 +4,7 @@
 import analogy { Candidate, Example, Piece, Similarity, Solution, Vote }
 import random
 import ./model { Letter }
+import ./stores { Store, random_store }
 
 data Part { code: Text, size: Int }
 
@@ -66,7 +67,7 @@ test "solutions are the same for numbers, words, records and texts" (seed: u32) 
 }
 
 data Poll {
-  examples: List<Example<List<Letter>>>,
+  examples: Store,
   input: List<Letter>,
   voters: analogy.VoterCount,
   similarity: Similarity,
@@ -96,12 +97,7 @@ fn Poll.expect_same_with<T: Key + Copy + Owned>(self, symbols: [T]) {
 
 test "so are candidates" (seed: u32, similarity: Similarity) {
   var rng = random.new(seed)
-  var examples = List<Example<List<Letter>>>()
-  for _ in 0..30 {
-    stored = model.random_word(edit rng, 5)
-    examples.push(Example { input: stored, output: model.random_word(edit rng, 5) })
-  }
-
+  examples = random_store(edit rng, 30, 5)
   input = model.random_word(edit rng, 14)
   poll = Poll { examples, input, voters: 1 + rng.below(12), similarity }
 

@@ -1,6 +1,7 @@
 // Solves and predicts with texts, as a user of the package would.
 
 import analogy { Example, Piece, Similarity, Term, TooManySolutions, Vote }
+import ./stores { store }
 
 fn fourths(first: Str, second: Str, third: Str) -> List<Text> {
   analogy.solve_text(first, second, third).map(solution => solution.fourth).sorted()
@@ -56,23 +57,10 @@ test "a proportion that's made from pieces is solved, in no more pieces" (parts:
   }
 }
 
-fn examples(pairs: [(Str, Str)]) -> List<Example<Text>> {
-  pairs.map(((input, output)) => Example<Text> { input, output })
-}
-
-fn verbs() -> List<Example<Text>> {
-  examples([
-    ("walk", "walked"),
-    ("jump", "jumped"),
-    ("go", "went"),
-    ("marry", "married"),
-    ("hurry", "hurried"),
-    ("bake", "baked"),
-  ])
-}
+const verbs = "walk:walked jump:jumped go:went marry:married hurry:hurried bake:baked"
 
 test "a prediction comes with the analogies behind it" {
-  candidates = analogy.predict_text(verbs(), "carry")
+  candidates = analogy.predict_text(store(verbs), "carry")
   expect (candidates[0].output, candidates[0].rank) == ("carried", 1)
   expect candidates[0].votes == [
     Vote<Text> {
@@ -89,58 +77,54 @@ test "a prediction comes with the analogies behind it" {
 }
 
 test "an irregular form that's stored isn't outvoted" {
-  expect analogy.predict_text(verbs(), "go", voters: 6).map(candidate => candidate.output)
+  expect analogy.predict_text(store(verbs), "go", voters: 6).map(candidate => candidate.output)
     == ["went"]
 }
 
 test "nothing is predicted when no example fits" {
   expect analogy.predict_text([], "walk").is_empty()
-  expect analogy.predict_text(examples([("go", "went"), ("cry", "cried")]), "walk").is_empty()
+  expect analogy.predict_text(store("go:went cry:cried"), "walk").is_empty()
 }
 
 test "examples that disagree equally tie, until one is stored twice" {
-  pairs = [("sing", "sang"), ("ping", "pinged"), ("ping", "pinged")]
-  tied = analogy.predict_text(examples(pairs[..2]), "ring")
+  examples = store("sing:sang ping:pinged ping:pinged")
+  tied = analogy.predict_text(examples[..2], "ring")
   expect tied.map(candidate => (candidate.rank, candidate.output)) == [(1, "rang"), (1, "ringed")]
 
-  decided = analogy.predict_text(examples(pairs), "ring")
+  decided = analogy.predict_text(examples, "ring")
   expect decided.map(candidate => (candidate.rank, candidate.output))
     == [(1, "ringed"), (2, "rang")]
 }
 
 test "a prediction's options are passed on" {
-  expect analogy.predict_text(verbs(), "bump", voters: 1).size == 1
-  expect analogy.predict_text(verbs(), "bank", voters: 1, similarity: :ending)[0].output == "banked"
-  expect analogy.predict_text(verbs(), "bank", voters: 1, similarity: :beginning)[0].output
+  expect analogy.predict_text(store(verbs), "bump", voters: 1).size == 1
+  expect analogy.predict_text(store(verbs), "bank", voters: 1, similarity: :ending)[0].output
+    == "banked"
+  expect analogy.predict_text(store(verbs), "bank", voters: 1, similarity: :beginning)[0].output
     == "bankd"
-  expect analogy.predict_text(examples([("", "a")]), "b", max_solutions: 1) fails TooManySolutions {
+  expect analogy.predict_text(store(":a"), "b", max_solutions: 1) fails TooManySolutions {
     limit: 1,
   }
 }
 
 test "the only example that fits votes, however far away it is" {
   far = "x".repeat(300)
-  candidates = analogy.predict_text(
-    examples([("go", "went"), (far, "{far}s")]),
-    "cat",
-    3,
-    each(Similarity.all),
-  )
+  candidates = analogy.predict_text(store("go:went {far}:{far}s"), "cat", 3, each(Similarity.all))
   expect candidates.map(candidate => candidate.output) == ["cats"]
 }
 
 test "a stored input is found at the end of a long list" {
-  var store = List.filled(1000, Example<Text> { input: "do", output: "doed" })
-  store.push(Example { input: "go", output: "went" })
-  expect analogy.predict_text(store, "go").map(candidate => candidate.output) == ["went"]
+  var examples = List.filled(1000, Example<Text> { input: "do", output: "doed" })
+  examples.push(Example { input: "go", output: "went" })
+  expect analogy.predict_text(examples, "go").map(candidate => candidate.output) == ["went"]
 }
 
 test "ranks go on past a tie" {
-  var store = List<Example<Text>>()
+  var examples = List<Example<Text>>()
   for (ending, votes) in [("a", 1), ("b", 3), ("c", 2), ("d", 4), ("e", 3)] {
-    store.grow_by(votes, Example { input: "x", output: "x{ending}" })
+    examples.grow_by(votes, Example { input: "x", output: "x{ending}" })
   }
 
-  expect analogy.predict_text(store, "y").map(candidate => (candidate.rank, candidate.output))
+  expect analogy.predict_text(examples, "y").map(candidate => (candidate.rank, candidate.output))
     == [(1, "yd"), (2, "yb"), (2, "ye"), (4, "yc"), (5, "ya")]
 }

@@ -5,9 +5,7 @@ import analogy {
 }
 import random
 import ./model
-import ./stores { patterned_store, random_limit, random_settings, shuffled, store }
-
-const carry_store = "marry:married hurry:hurried jump:jumped"
+import ./stores { carry_store, patterned_store, random_limit, random_settings, shuffled, store }
 
 // Returns each candidate's output and rank, and the positions of its voters.
 fn summary<S: Copy + Owned>(candidates: [Candidate<S>]) -> List<(S, Int, List<Size>)> {
