@@ -1,12 +1,12 @@
 // Decides as a user would, and compares the answers with a plain reading of README.md.
 
-import analogy { Answer, Decision, Settings }
+import analogy { Decision, Settings }
 import random
-import ./model { Letter }
-import ./predict { beats, model_ballots }
+import ./model
 import ./stores {
-  Store, as_bytes, carry_store, patterned_store, random_limit, random_settings, shuffled, store,
+  as_bytes, carry_store, patterned_store, random_limit, random_settings, shuffled, store,
 }
+import ./voting_model { model_answer }
 
 fn ranks(decision: Decision<Text>) -> List<(Int, Text)> {
   decision.candidates.map(candidate => (candidate.rank, candidate.output))
@@ -84,37 +84,6 @@ test "the defaults are a prediction's, and ask nothing more of the leader" {
     == Settings { similarity: :edits, voters: 3, least_share: 0, greatest_distance: none }
   expect analogy.decide(as_bytes(store(carry_store)), "carry".bytes).candidates
     == analogy.predict(as_bytes(store(carry_store)), "carry".bytes)
-}
-
-pub fn model_answer(
-  examples: Store,
-  input: [Letter],
-  settings: Settings,
-  max_solutions: Size?,
-  max_votes: Size?,
-) -> Answer<List<Letter>> {
-  ballots = model_ballots(examples, input, settings.voters, settings.similarity)
-  by_voter = ballots.group_by(ballot => ballot.example)
-  if (max_votes is some(most) and ballots.size > most)
-      or (max_solutions is some(most) and by_voter.any((_, own) => own.size > most)) {
-    return :declined(:over_limit)
-  }
-
-  if ballots.is_empty() { return :declined(:nothing_fits) }
-  rivals = ballots.group_by(ballot => ballot.output).values()
-  [leader] =
-    rivals.filter(own => not rivals.any(other => beats(other, own))) else return :declined(:tied)
-
-  if settings.greatest_distance is some(most) and leader.all(ballot => ballot.distance > most) {
-    return :declined(:too_far)
-  }
-
-  // A fraction is below a whole number just when its whole part is.
-  if 100 * leader.size / by_voter.size < settings.least_share {
-    return :declined(:too_little_agreement)
-  }
-
-  :accepted(leader[0].output)
 }
 
 test "the answer is the model's, in any order of the examples" (seed: u32) {

@@ -4,58 +4,12 @@ import analogy { Candidate, Example, Similarity, Term, TooManySolutions, TooMany
 import random
 import ./model { Letter }
 import ./stores { Store, random_store, shuffled }
+import ./voting_model { beats, model_ballots }
 
 // Words are short here, so that examples often tie, repeat, or have the very input.
 type ShortWord = List<Letter> where it.size <= 3
 type SmallStore = List<Example<ShortWord>> where it.size <= 8
 type Voters = Int where 1 <= it <= 4
-
-pub data Ballot { output: List<Letter>, example: Int, distance: Int, pieces: Int }
-
-fn distance(similarity: Similarity, stored: [Letter], input: [Letter]) -> Int {
-  match similarity {
-    :edits => model.edit_distance(stored, input)
-    :ending => model.ending_distance(stored, input)
-    :beginning => model.beginning_distance(stored, input)
-  }
-}
-
-pub fn model_ballots(
-  examples: [Example<List<Letter>>],
-  input: [Letter],
-  voters: Int,
-  similarity: Similarity,
-) -> List<Ballot> {
-  is_stored = examples.any(example => example.input == input)
-  fitting = examples
-    .filter(example => model.best(example.input, example.output, input) is not none)
-    .map(example => distance(similarity, example.input, input))
-
-  var ballots = List<Ballot>()
-  for at, example in examples {
-    own = distance(similarity, example.input, input)
-    may_vote = if is_stored {
-      example.input == input
-    } else {
-      fitting.count(other => other < own) < voters
-    }
-
-    if may_vote and model.best(example.input, example.output, input) is some(best) {
-      for output in best.fourths {
-        ballots.push(Ballot { output, example: at, distance: own, pieces: best.pieces })
-      }
-    }
-  }
-
-  ballots
-}
-
-pub fn beats(a: [Ballot], b: [Ballot]) -> Bool {
-  if a.size != b.size { return a.size > b.size }
-  (closest_a, closest_b) = (a.map(x => x.distance).sorted()[0], b.map(x => x.distance).sorted()[0])
-  if closest_a != closest_b { return closest_a < closest_b }
-  a.any(x => b.all(y => x.pieces < y.pieces))
-}
 
 fn widened(store: SmallStore) -> Store {
   store.map(example => Example<List<Letter>> { input: example.input, output: example.output })
