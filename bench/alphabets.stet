@@ -3,7 +3,7 @@
 // are far more common than others. It fails if a call takes 15 seconds of processor time.
 import analogy { Example }
 import random
-import tasks
+import ./harness { chinese_word, timed_within_promise }
 
 // A digit stands for one of a word's random letters. The others are in every word, so that every
 // example fits every input.
@@ -15,14 +15,12 @@ const patterns: List<(Text, Text)> = [
   ("01-3456-89", "01/3456/89"),
 ]
 
-fn letter(edit rng: random.Rng, alphabet: Str) -> Char {
-  nth = if alphabet == "uneven" {
+fn random_place(edit rng: random.Rng, alphabet: Str) -> Int {
+  if alphabet == "uneven" {
     F64(3000).pow(rng.float()).to_int_clamped(1, 3000) - 1
   } else {
     rng.below(alphabet.to_int() else panic("an alphabet is a size, or uneven"))
   }
-
-  Char.of(u32(0x4E00 + nth)) else panic("the alphabet is too large")
 }
 
 fn filled(pattern: Str, letters: [Char]) -> Text {
@@ -36,15 +34,13 @@ fn main() {
     alphabet = arg.utf8_lossy()
     for (from, to) in patterns {
       store = List.filled_by(2000, _ => {
-        letters = List.filled_by(10, _ => letter(edit rng, alphabet))
+        letters = chinese_word(_ => random_place(edit rng, alphabet)).char_list()
         Example<Text> { input: filled(from, letters), output: filled(to, letters) }
       })
 
-      start = Clock.monotonic()
-      limits = tasks.Limits { cpu: :total(15s) }
-      best = tasks.isolated(limits: limits, () => analogy.recommend_text(store))
-      if best.first()?.totals.right != 2000 { panic("a large store got a wrong answer") }
-      Console.print("{from}:{to}, alphabet {alphabet}: {Clock.monotonic() - start}")
+      timed_within_promise("{from}:{to}, alphabet {alphabet}", () => {
+        analogy.recommend_text(store).first()?.totals.right == 2000
+      })
     }
   }
 }

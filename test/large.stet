@@ -2,24 +2,13 @@
 import analogy { Example }
 import random
 import tasks
-
-fn letters(edit rng: random.Rng, size: Size) -> Text {
-  var text = ""
-  for _ in 0..size { text.push_char(Char(u8(Int('a') + rng.below(26)))) }
-  text
-}
+import /bench/harness { random_word, timed }
 
 fn zeros(count: Size) -> Text { "0".repeat(count) }
 
-fn timed(name: Str, is_right: fn() -> Bool fails analogy.TooManySolutions | analogy.TooManyVotes) {
-  start = Clock.monotonic()
-  if not is_right() { panic("a large input got a wrong answer") }
-  Console.print("{name}: {Clock.monotonic() - start}")
-}
-
 fn main() {
   var rng = random.new(1)
-  (x, y) = (letters(edit rng, 500), letters(edit rng, 500))
+  (x, y) = (random_word(edit rng, 500), random_word(edit rng, 500))
   timed("sequences of 1,000 symbols", () => {
     solutions = analogy.solve_text("{x}A{y}", "{x}B{y}", "<{x}A{y}>")
     solutions.map(solution => solution.fourth) == ["<{x}B{y}>"]
@@ -64,7 +53,7 @@ fn main() {
 
   var examples = List<Example<Text>>()
   for _ in 0..100_000 {
-    input = letters(edit rng, 10)
+    input = random_word(edit rng, 10)
     examples.push(Example { output: "{input}-2", input })
   }
 

@@ -2,6 +2,7 @@
 
 import analogy { Example, Percentage, Recommendation, Settings, Similarity, Totals, VoterCount }
 import random
+import /bench/harness { chinese_word }
 import ./stores { Store, as_bytes, patterned_store, random_limit, shuffled, store }
 
 const verbs = "carry:carried try:tried play:played stop:stopped shop:shopped"
@@ -66,9 +67,7 @@ test "the limits apply to each prediction, and don't fail the call" {
 test "every one of the examples that tie counts toward the limit on votes" {
   // No two words share a symbol, so each of the 199 others votes.
   examples = List.filled_by(200, word => {
-    input = Text.from_chars(
-      List.filled_by(10, at => Char.of(u32(0x4E00 + 10 * word + at)) else panic("a Char"))
-    )
+    input = chinese_word(at => 10 * word + at)
     Example<Text> { input, output: "{input}ed" }
   })
 
