@@ -79,6 +79,17 @@ test "an example that's stored twice is two voters" {
     == :declined(:too_little_agreement)
 }
 
+test "the empty text is an input like any other" {
+  guessed = analogy.decide_text(store("a:as bc:bcs"), "")
+  expect guessed.answer == :accepted("s")
+  expect guessed.candidates[0].votes.map(vote => vote.distance) == [1, 2]
+
+  stored = analogy.decide_text(store("a:as bc:bcs :x"), "")
+  expect stored.answer == :accepted("x")
+  expect ranks(stored) == [(1, "x")]
+  expect stored.candidates[0].votes.map(vote => vote.distance) == [0]
+}
+
 test "the defaults are a prediction's, and ask nothing more of the leader" {
   expect Settings {}
     == Settings { similarity: :edits, voters: 3, least_share: 0, greatest_distance: none }

@@ -3,9 +3,7 @@
 import analogy { Example, Percentage, Recommendation, Settings, Similarity, Totals, VoterCount }
 import random
 import /bench/harness { chinese_word }
-import ./stores { Store, as_bytes, patterned_store, random_limit, shuffled, store }
-
-const verbs = "carry:carried try:tried play:played stop:stopped shop:shopped"
+import ./stores { as_bytes, past_tense_store, patterned_store, random_limit, shuffled, store }
 
 fn by_ending(greatest_distance: Size?, totals: Totals) -> List<Recommendation> {
   [0, 70, 100].map(least_share => Recommendation {
@@ -15,11 +13,11 @@ fn by_ending(greatest_distance: Size?, totals: Totals) -> List<Recommendation> {
 }
 
 test "all the best settings are returned, even at the very ceiling" {
-  best = analogy.recommend_text(store(verbs), 20)
+  best = analogy.recommend_text(store(past_tense_store), 20)
   expect best == by_ending(none, Totals { right: 4, wrong: 1, declined: 0 })
-  expect analogy.recommend(as_bytes(store(verbs)), 20) == best
+  expect analogy.recommend(as_bytes(store(past_tense_store)), 20) == best
 
-  assessment = analogy.assess_text(store(verbs), best[0].settings)
+  assessment = analogy.assess_text(store(past_tense_store), best[0].settings)
   expect assessment.totals == best[0].totals
   expect assessment.entries
       .filter(entry => entry.verdict == :wrong)
@@ -28,14 +26,24 @@ test "all the best settings are returned, even at the very ceiling" {
 }
 
 test "a lower ceiling gives up right answers, and its settings go straight to deciding" {
-  best = analogy.recommend_text(store(verbs), 19)
+  best = analogy.recommend_text(store(past_tense_store), 19)
   expect best == by_ending(2, Totals { right: 3, wrong: 0, declined: 2 })
-  expect analogy.decide_text(store(verbs), "hop", best[0].settings).answer == :accepted("hopped")
+  expect analogy.decide_text(store(past_tense_store), "hop", best[0].settings).answer
+    == :accepted("hopped")
 
-  jump = analogy.decide_text(store(verbs), "jump", best[0].settings)
+  jump = analogy.decide_text(store(past_tense_store), "jump", best[0].settings)
   expect jump.answer == :declined(:too_far)
   expect jump.candidates.map(candidate => (candidate.output, Int(candidate.votes[0].distance)))
     == [("jumpped", 3)]
+}
+
+test "a kind of symbol that the proofs don't cover gets the same settings" {
+  examples = store(past_tense_store).map(example => Example<List<(Char, Bool)>> {
+    input: example.input.char_list().map(letter => (letter, true)),
+    output: example.output.char_list().map(letter => (letter, true)),
+  })
+
+  expect analogy.recommend(examples, 19) == by_ending(2, Totals { right: 3, wrong: 0, declined: 2 })
 }
 
 test "nothing is recommended if nothing is right" {
@@ -62,6 +70,19 @@ test "the limits apply to each prediction, and don't fail the call" {
   expect best.size > 0 and best.all(one => one.settings.voters == 1 and one.totals.right == 4)
   expect analogy.recommend_text(examples, max_solutions: 1) == analogy.recommend_text(examples)
   expect analogy.recommend_text(examples, max_solutions: 0).is_empty()
+}
+
+// The shortcut finds 16 solutions, and gives up on 17.
+test "the limit on solutions is exact, whichever search finds them" {
+  long = each("0123456789ABCDE", "0123456789ABCDEF")
+  examples = store("ab:abs cd:cds ef:e-f {long}:{long}s")
+  needed = long.size + 1
+  expect analogy.solve_text("ef", "e-f", long).size == needed
+
+  expect analogy.recommend_text(examples, max_solutions: needed).map(one => one.totals)
+    == List.filled(9, Totals { right: 3, wrong: 1, declined: 0 })
+  expect analogy.recommend_text(examples, max_solutions: needed - 1).map(one => one.totals)
+    == List.filled(18, Totals { right: 2, wrong: 1, declined: 1 })
 }
 
 test "every one of the examples that tie counts toward the limit on votes" {

@@ -7,6 +7,7 @@ import ./model { Letter }
 pub type Store = List<Example<List<Letter>>>
 
 pub const carry_store = "marry:married hurry:hurried jump:jumped"
+pub const past_tense_store = "carry:carried try:tried play:played stop:stopped shop:shopped"
 
 // Reads examples that are written as "walk:walked go:went".
 pub fn store(pairs: Str) -> List<Example<Text>> {
