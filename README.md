@@ -217,7 +217,7 @@ solutions = await race(
 Nothing limits a worker's memory, so still limit the length. In JavaScript, even 50 symbols can take 2 seconds.
 
 ## What's proved
-These hold for sequences of any length and stores of any size, if the symbols are of a kind that's listed under "Where the proofs stop". A call that passes one of your limits fails or declines, so the rules about its answer don't apply. The claims are at the top of each function in analogy.stet, deciding.stet, assessing.stet and recommending.stet, apart from those that compare calls, which are in proved.stet.
+These hold for sequences of any length and stores of any size, if the symbols are of a kind that's listed under "Where the proofs stop". A call that passes one of your limits fails or declines, so the rules about its answer don't apply. The claims are at the top of each function in solving.stet, predicting.stet, deciding.stet, assessing.stet and recommending.stet, apart from those that compare calls, which are in proved.stet.
 
 Of `solve`:
 - Every solution's pieces rebuild all four sequences, so no answer is invented. For every symbol, its count in the first and fourth sequences equals its count in the second and third.

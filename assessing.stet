@@ -212,17 +212,3 @@ pub fn assess_text(
   assessment = assess(as_chars(examples), settings, max_solutions, max_votes)
   Assessment { totals: assessment.totals, entries: assessment.entries.map(text_entry) }
 }
-
-spec fn spells_entry(text: Entry<Text>, entry: Entry<List<Char>>) -> Bool {
-  spells(text.input, entry.input)
-    and text.verdict == entry.verdict
-    and spells_decision(text.decision, entry.decision)
-}
-
-fn text_entry(entry: Entry<List<Char>>) -> Entry<Text> {
-  Entry {
-    input: Text.from_chars(entry.input),
-    verdict: entry.verdict,
-    decision: text_decision(entry.decision),
-  }
-}

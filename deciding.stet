@@ -179,23 +179,3 @@ pub fn decide_text(
     decide(as_chars(examples), input.char_list(), settings, max_solutions, max_votes, top)
   )
 }
-
-spec fn spells_decision(text: Decision<Text>, decision: Decision<List<Char>>) -> Bool {
-  spell_candidates(text.candidates, decision.candidates) and match (text.answer, decision.answer) {
-    (:accepted(word), :accepted(chars)) => spells(word, chars)
-    (:declined(reason), :declined(expected)) => reason == expected
-    else => false
-  }
-}
-
-fn text_decision(decision: Decision<List<Char>>) -> Decision<Text> {
-  claim spells_decision(result, decision)
-
-  Decision {
-    answer: match decision.answer {
-      :accepted(output) => :accepted(Text.from_chars(output))
-      :declined(reason) => :declined(reason)
-    },
-    candidates: decision.candidates.map(text_candidate),
-  }
-}
