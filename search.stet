@@ -1,11 +1,13 @@
-// Lists the solutions of a proportion.
+// Lists the solutions of a proportion. There are two searches: `find_all`, which is here and solves
+// any proportion, and `find_few` in shortcut.stet, which is quicker but gives up on hard ones. Only
+// recommending uses the second. What they share is in paths.stet.
 //
-// One fourth sequence can be cut in a great many ways, so the search doesn't go through cuttings.
+// One fourth sequence can be cut in a great many ways, so `find_all` doesn't go through cuttings.
 // It spells the fourth sequence a symbol at a time, and follows all the cuttings that spell the
 // same thing together. Each solution is therefore found once. It only steps where the Reach says
 // that the end can be reached, so there are no dead ends either.
 
-part shortcut, proofs/goals, proofs/paths, proofs/sketches, proofs/work
+part paths, shortcut, proofs/goals, proofs/paths, proofs/sketches, proofs/work
 
 import ./cuts { Cut, are_cuts, is_piece }
 import ./proportion {
@@ -24,39 +26,10 @@ pub TooManySolutions is Shown {
   }
 }
 
-// A cut and those before it, which many paths share.
-type Trail { cut: Cut, earlier: Frozen<Trail>? }
-
-// One way to get to a point.
-type Path { point: Point, pieces: Int, trail: Frozen<Trail> }
-
-fn Path.start(kind: Kind) -> Path {
-  point = Point.start(kind)
-  Path { point, pieces: 1, trail: Frozen.of(Trail { cut: Cut.at(point), earlier: none }) }
-}
-
-fn Path.cuts(self) -> List<Cut> {
-  claim result == listed(@trail)
-  claim terminates
-
-  var found = [@trail.cut].list(), rest = @trail.earlier
-  while rest is some(trail) {
-    invariant listed(@trail)
-      == (if rest is some(earlier) { listed(earlier) } else { [] }) + found.reversed()
-
-    decreases if rest is some(earlier) { listed(earlier).size } else { 0 }
-
-    found.push(trail.cut)
-    rest = trail.earlier
-  }
-
-  found.reversed()
-}
-
 // The paths that have spelled the same start of a fourth sequence.
 type Branch<T> { paths: List<Path>, spelling: ProofOnly<Spelling<T>> }
 
-type Search<T> { first: [T], second: [T], third: [T], reach: Reach }
+type Search<T> { given: Given<T>, reach: Reach }
 
 // Returns the pieces of each solution that has at most `extra_pieces` more than the best.
 pub fn find_all<T: Key + Copy + Owned>(
@@ -81,7 +54,7 @@ pub fn find_all<T: Key + Copy + Owned>(
   claim terminates
 
   reach = Reach.of(first, second, third, extra_pieces) else return []
-  search = Search { first, second, third, reach }
+  search = Search { given: Given { first, second, third }, reach }
 
   var found = List<List<Piece<List<T>>>>()
   var branches =
@@ -176,7 +149,7 @@ fn Search.solution<T: Equal + Copy + Owned>(
   finished = paths.filter(path => @is_end(path.point))
   shortest = try finished.min_by(path => path.pieces)
   prove @is_live(shortest, spelling.symbols)
-  cuts.to_pieces(shortest.cuts(), @first, @second, @third, spelling)
+  @given.pieces(shortest, spelling)
 }
 
 // Returns a path for each kind of piece that a solution can start with.
@@ -226,14 +199,6 @@ fn fork<T: Key + Copy + Owned>(
   }
 }
 
-fn Search.matched(self, kind: Kind) -> [T] {
-  if kind is :carried { @second } else { @third }
-}
-
-fn Search.copied(self, kind: Kind) -> [T] {
-  if kind is :carried { @third } else { @second }
-}
-
 fn Search.can_finish(self, path: Path) -> Bool {
   proved require @reach.covers(path.point), path.pieces >= 1
 
@@ -242,7 +207,7 @@ fn Search.can_finish(self, path: Path) -> Bool {
 
 fn Search.is_end(self, point: Point) -> Bool {
   cut = Cut.at(point)
-  (cut.first, cut.second, cut.third) == (@first.size, @second.size, @third.size)
+  (cut.first, cut.second, cut.third) == (@given.first.size, @given.second.size, @given.third.size)
 }
 
 // Returns the best path to each point that can be reached without spelling another symbol, which
@@ -280,13 +245,12 @@ fn Search.spread<T: Equal>(
 
     switched = point.switched()
     if @reach.can_finish(switched, path.pieces + 1) {
-      trail = Frozen.of(Trail { cut: Cut.at(switched), earlier: path.trail })
-      seeds.push(Path { point: switched, pieces: path.pieces + 1, trail })
+      seeds.push(path.start_piece(switched))
       proof switches_truly(@puzzle(), spelled, path, seeds[seeds.size - 1])
     }
 
-    if @first.get(point.first) is some(symbol)
-        and @matched(point.kind).get(point.matched) == symbol {
+    if @given.first.get(point.first) is some(symbol)
+        and @given.matched(point.kind).get(point.matched) == symbol {
       next = Point { ..point, first: point.first + 1, matched: point.matched + 1 }
       proof matches_truly(@puzzle(), spelled, path, next)
       if @reach.can_finish(next, path.pieces) { seeds.push(Path { ..path, point: next }) }
@@ -318,7 +282,7 @@ fn Search.spell_next<T: Key + Copy + Owned>(
     }
 
     point = path.point
-    symbol = @copied(point.kind).get(point.copied) else continue
+    symbol = @given.copied(point.kind).get(point.copied) else continue
     proof copies_truly(
       @puzzle(),
       spelled,

@@ -8,6 +8,9 @@ part of search
 const most_found = 16
 const most_tries = 1000
 
+// A number of pieces that can't fit costs no tries, so this ends the search when nothing fits.
+const most_pieces = 1000
+
 // A path that's at the start of a piece, and what it has spelled of the fourth sequence.
 type Sketch<T> { path: Path, spelled: List<T> }
 
@@ -15,7 +18,7 @@ type Sketch<T> { path: Path, spelled: List<T> }
 type Earliest { carried: Size, exchanged: Size }
 
 // A search for cuttings of `earliest.size` pieces. earliest[n] is for one that has n after it.
-type Shortcut<T> { first: [T], second: [T], third: [T], earliest: List<Earliest> }
+type Shortcut<T> { given: Given<T>, earliest: List<Earliest> }
 
 // Returns every solution that has the fewest pieces, or none if it gives up. Their order and their
 // cuttings may not be those that `find_all` gives.
@@ -29,8 +32,9 @@ pub fn find_few<T: Key + Copy + Owned>(
   claim terminates
   claim never panics
 
-  var shortcut = Shortcut { first, second, third, earliest: [] }, tries: Size = most_tries
-  for fewer in 0..most_tries {
+  var shortcut = Shortcut { given: Given { first, second, third }, earliest: [] }
+  var tries: Size = most_tries
+  for fewer in 0..most_pieces {
     invariant identical(shortcut.puzzle(), puzzle) and shortcut.earliest.size == fewer
     invariant every goal: Goal<T> { not walk.spells_in(puzzle, goal.fourth, fewer) }
 
@@ -47,21 +51,21 @@ pub fn find_few<T: Key + Copy + Owned>(
 
 // A piece has to match `first` all the way to where the next one can start, or else to its end.
 fn Shortcut.add_piece<T: Equal>(edit self) {
-  proved require @has_true_starts(), @earliest.size < most_tries
+  proved require @has_true_starts(), @earliest.size < most_pieces
   claim @has_true_starts() and @earliest.size == old @earliest.size + 1
   claim identical(@puzzle(), (old self).puzzle())
 
   spec puzzle = @puzzle()
   spec later = @earliest.size
   if @earliest.last() is some(next) {
-    carried = start_of_ending_in(@first[..next.exchanged], @second)
-    exchanged = start_of_ending_in(@first[..next.carried], @third)
+    carried = start_of_ending_in(@given.first[..next.exchanged], @given.second)
+    exchanged = start_of_ending_in(@given.first[..next.carried], @given.third)
     proof piece_starts_from(puzzle, later, next.exchanged, carried)
     proof piece_starts_from(walk.swapped(puzzle), later, next.carried, exchanged)
     @earliest.push(Earliest { carried, exchanged })
   } else {
-    carried = @first.size - shared_ending(@first, @second)
-    exchanged = @first.size - shared_ending(@first, @third)
+    carried = @given.first.size - shared_ending(@given.first, @given.second)
+    exchanged = @given.first.size - shared_ending(@given.first, @given.third)
     proof last_piece_starts_from(puzzle, carried)
     proof last_piece_starts_from(walk.swapped(puzzle), exchanged)
     @earliest.push(Earliest { carried, exchanged })
@@ -80,7 +84,7 @@ fn start_of_ending_in<T: Equal>(symbols: [T], other: [T]) -> Size {
 
 // Returns each solution that can be cut into that many pieces, or none if it gives up.
 fn Shortcut.find<T: Key + Copy + Owned>(self, edit tries: Size) -> List<Solution<List<T>>>? {
-  proved require @has_true_starts(), 1 <= @earliest.size <= most_tries
+  proved require @has_true_starts(), 1 <= @earliest.size <= most_pieces
   claim if result is some(found) { @are_true(found) and @misses_nothing([], found) }
   claim terminates
 
@@ -140,12 +144,12 @@ fn Shortcut.finish<T: Key + Copy + Owned>(
   }
 
   point = sketch.path.point
-  fourth = sketch.spelled + @copied(point.kind)[point.copied..]
+  fourth = sketch.spelled + @given.copied(point.kind)[point.copied..]
   proof last_piece_is_forced(self, sketch, fourth)
   if found.any(known => known.fourth == fourth) { return }
 
   spec spelling = Spelling<T> { symbols: fourth }
-  pieces = cuts.to_pieces(sketch.path.cuts(), @first, @second, @third, proof_only(spelling))
+  pieces = @given.pieces(sketch.path, proof_only(spelling))
   found.push(Solution { fourth, pieces })
 }
 
@@ -158,7 +162,7 @@ fn Shortcut.go_on<T: Key + Copy + Owned>(
   edit tries: Size,
 ) -> Bool {
   proved require @has_true_starts(), @is_live(sketch), @are_live(sketches)
-  proved require sketch.path.pieces < @earliest.size <= most_tries
+  proved require sketch.path.pieces < @earliest.size <= most_pieces
   claim tries <= old tries and @are_live(sketches)
   claim every goal: Goal<T> {
     if result and (@is_ahead(goal, old sketches) or @leads_to(sketch, goal)) {
@@ -169,7 +173,7 @@ fn Shortcut.go_on<T: Key + Copy + Owned>(
   point = sketch.path.point
   least = max(@next_start(point.kind, sketch.path.pieces) - point.first, 0)
   most = @most_matched(point)
-  copyable = @copied(point.kind).size - point.copied
+  copyable = @given.copied(point.kind).size - point.copied
   for matched in least..most + 1 {
     invariant @have_opened(old sketches, sketches, sketch, matched, 0)
 
@@ -195,7 +199,7 @@ fn Shortcut.open<T: Key + Copy + Owned>(
   edit sketches: List<Sketch<T>>,
 ) {
   proved require @has_true_starts(), @is_live(sketch), @are_live(sketches)
-  proved require sketch.path.pieces < @earliest.size <= most_tries
+  proved require sketch.path.pieces < @earliest.size <= most_pieces
   proved require can_cross(@puzzle(), sketch.path.point, matched, copied)
   claim @are_live(sketches)
   claim every goal: Goal<T> {
@@ -213,13 +217,11 @@ fn Shortcut.open<T: Key + Copy + Owned>(
     copied: start.copied + copied,
   }.switched()
 
-  pieces = sketch.path.pieces + 1
-  if not @may_finish(point, pieces) { return }
+  if not @may_finish(point, sketch.path.pieces + 1) { return }
 
-  trail = Frozen.of(Trail { cut: Cut.at(point), earlier: sketch.path.trail })
   next = Sketch {
-    path: Path { point, pieces, trail },
-    spelled: sketch.spelled + @copied(start.kind)[start.copied..start.copied + copied],
+    path: sketch.path.start_piece(point),
+    spelled: sketch.spelled + @given.copied(start.kind)[start.copied..start.copied + copied],
   }
 
   proof crosses_truly(@puzzle(), sketch, next, matched, copied)
@@ -237,7 +239,7 @@ fn Shortcut.may_finish<T: Equal>(self, point: Point, nth: Int) -> Bool {
 
   if nth == @earliest.size {
     proof last_piece_matches(facing, point.first, point.matched, point.copied)
-    return @first[point.first..] == @matched(point.kind)[point.matched..]
+    return @given.first[point.first..] == @given.matched(point.kind)[point.matched..]
   }
 
   end = @next_start(point.kind, nth)
@@ -256,13 +258,5 @@ fn Shortcut.next_start(self, kind: Kind, nth: Int) -> Size {
 fn Shortcut.most_matched<T: Equal>(self, point: Point) -> Size {
   proved require point.is_inside(@puzzle())
 
-  shared_beginning(@first[point.first..], @matched(point.kind)[point.matched..])
-}
-
-fn Shortcut.matched(self, kind: Kind) -> [T] {
-  if kind is :carried { @second } else { @third }
-}
-
-fn Shortcut.copied(self, kind: Kind) -> [T] {
-  if kind is :carried { @third } else { @second }
+  shared_beginning(@given.first[point.first..], @given.matched(point.kind)[point.matched..])
 }

@@ -213,7 +213,7 @@ spec fn Search.has_copied<T: Key + Copy + Owned>(
   path: Path,
   groups: Map<T, List<Path>>,
 ) -> Bool {
-  symbol = @copied(path.point.kind).get(path.point.copied) else return true
+  symbol = @given.copied(path.point.kind).get(path.point.copied) else return true
   next = Point { ..path.point, copied: path.point.copied + 1 }
   not @reach.allows(next, path.pieces)
     or (groups.get(symbol) is some(group) and reaches(group, next, path.pieces))
@@ -249,7 +249,7 @@ proof fn passes_goal_on<T: Key + Copy + Owned>(
     next = Point { ..path.point, copied: path.point.copied + 1 }
     is_allowed(search, next, path.pieces, goal)
     symbol = goal.fourth[spelled.size]
-    prove search.copied(next.kind).get(path.point.copied) == symbol
+    prove search.given.copied(next.kind).get(path.point.copied) == symbol
     if groups.entry_list().find_where(entry => entry.key == symbol) is some(at) {
       group = added[at].paths
       prove reaches(group, next, path.pieces)

@@ -2,9 +2,9 @@
 
 part of search
 
-spec fn Search.puzzle(self) -> Puzzle<T> {
-  Puzzle { first: @first, second: @second, third: @third }
-}
+spec fn Given.puzzle(self) -> Puzzle<T> { Puzzle { first: @first, second: @second, third: @third } }
+
+spec fn Search.puzzle(self) -> Puzzle<T> { @given.puzzle() }
 
 spec fn Branch.spelled(self) -> [T] { @spelling.symbols }
 
@@ -130,7 +130,7 @@ proof fn forks_are_apart<T: Key + Copy + Owned>(
 spec fn Search.is_solved_by<T: Equal + Copy + Owned>(self, pieces: [Piece<List<T>>]) -> Bool {
   @puzzle().is_cut_by(pieces)
     and pieces.size <= @reach.budget
-    and pieces.size <= @second.size + @third.size
+    and pieces.size <= @given.second.size + @given.third.size
 }
 
 proof fn found_are_solutions<T: Equal + Copy + Owned>(

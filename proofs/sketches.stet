@@ -4,9 +4,7 @@
 
 part of search
 
-spec fn Shortcut.puzzle(self) -> Puzzle<T> {
-  Puzzle { first: @first, second: @second, third: @third }
-}
+spec fn Shortcut.puzzle(self) -> Puzzle<T> { @given.puzzle() }
 
 // Whether no walk that's still before `earliest` in the first sequence can finish.
 spec fn starts_from<T: Equal>(puzzle: Puzzle<T>, later: Int, earliest: Int) -> Bool {
@@ -113,9 +111,9 @@ spec fn Shortcut.are_live<T: Equal>(self, sketches: [Sketch<T>]) -> Bool {
 
 spec fn Shortcut.are_true<T: Equal + Copy + Owned>(self, found: [Solution<List<T>>]) -> Bool {
   found.all_distinct(solution => solution.fourth) and every solution in found {
-    rebuilds(solution.pieces, @first, @second, @third, solution.fourth)
+    rebuilds(solution.pieces, @given.first, @given.second, @given.third, solution.fourth)
       and solution.pieces.size <= @earliest.size
-      and solution.pieces.size <= @second.size + @third.size
+      and solution.pieces.size <= @given.second.size + @given.third.size
   }
 }
 
@@ -257,9 +255,9 @@ proof fn last_piece_is_forced<T: Equal>(shortcut: Shortcut<T>, sketch: Sketch<T>
   claim listed(sketch.path.trail).size == shortcut.earliest.size
   claim are_cuts(puzzle, fourth, listed(sketch.path.trail), Cut {
     kind: :carried,
-    first: shortcut.first.size,
-    second: shortcut.second.size,
-    third: shortcut.third.size,
+    first: shortcut.given.first.size,
+    second: shortcut.given.second.size,
+    third: shortcut.given.third.size,
   })
 }
 

@@ -13,11 +13,11 @@ spec fn work(fanout: Int, steps_left: Int) -> Int {
 
 // A seed is replaced by one that has started a piece, and one that has matched a symbol.
 spec fn Search.seed_work(self, seed: Path) -> Int {
-  work(2, @reach.budget - seed.pieces + @first.size - seed.point.first)
+  work(2, @reach.budget - seed.pieces + @given.first.size - seed.point.first)
 }
 
 // The second and third sequences have all the symbols that a branch can spell.
-spec fn Search.symbols(self) -> [T] { @second + @third }
+spec fn Search.symbols(self) -> [T] { @given.second + @given.third }
 
 spec fn Search.branch_work(self, spelled: [T]) -> Int {
   work(@symbols().size, @symbols().size - spelled.size)
