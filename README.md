@@ -262,7 +262,7 @@ Of every call:
 - Given enough time and memory, it ends, and doesn't panic unless a sequence has over 16 million symbols.
 
 ### Where the proofs stop
-- They cover five kinds of symbol: Char (which the `_text` twins use), u8, Int, Text and one sample record of a Text and an Int. The same code runs for any other kind, such as a record of your own, but nothing here proves it. For those, it's still checked on every call that returns pieces that they rebuild the sequences.
+- They cover five kinds of symbol: Char (which the `_text` twins use), u8, Int, Text and one sample record of a Text and an Int. The same code runs for any other kind, such as a record of your own, but nothing here proves it. For those, it's still checked on every call that the pieces rebuild the sequences.
 - They say nothing of time or memory. A call can take minutes on short codes, or fill the memory on sequences of 1,000 symbols. "Size" shows how to limit both.
 - They rest on definitions that are written apart from the code, and that a reviewer should read: a proportion in proportion.stet, the distances in similarity.stet, who votes in electorate.stet and outcome.stet, what's better and what `top` keeps in ranking.stet, the reasons in question.stet, verdicts and totals in trial.stet, and the best settings in merit.stet. walk.stet and proofs/ only hold the reasoning.
 

@@ -18,7 +18,7 @@ part proofs/regrouping
 part proofs/sharing
 part proofs/tally
 
-import ./proportion { Cuttings, Puzzle, counts_balance, is_balanced, joined, rebuild, rebuilds }
+import ./proportion { Cuttings, Puzzle, checked, is_balanced, joined, rebuild, rebuilds }
 import ./reach { too_long }
 import ./search
 import ./electorate { Poll, Voter }

@@ -33,6 +33,58 @@ pub fn rebuild<T: Copy + Owned>(pieces: [Piece<List<T>>], term: Term) -> List<T>
   sequence
 }
 
+// Every solution of either search goes through this. They're proved to pass its check, which still
+// runs for the kinds of symbol that the proofs don't cover.
+internal fn checked<T: Equal + Copy + Owned>(
+  take solution: Solution<List<T>>,
+  first: [T],
+  second: [T],
+  third: [T],
+) -> Solution<List<T>> {
+  proved require rebuilds(solution.pieces, first, second, third, solution.fourth)
+  claim never panics
+  claim identical(result, old solution)
+  claim is_balanced(first, second, third, result.fourth)
+
+  if not (is_made_of(first, solution.pieces, :first)
+      and is_made_of(second, solution.pieces, :second)
+      and is_made_of(third, solution.pieces, :third)
+      and is_made_of(solution.fourth, solution.pieces, :fourth)) {
+    panic("the search's pieces don't rebuild the sequences")
+  }
+
+  prove every symbol: T {
+    first.count_of(symbol) + solution.fourth.count_of(symbol)
+      == second.count_of(symbol) + third.count_of(symbol)
+  } by {
+    counts_balance(solution.pieces, symbol)
+  }
+
+  solution
+}
+
+// Returns whether `rebuild` would give this sequence. It compares the pieces in place, since
+// recommending checks millions of solutions.
+fn is_made_of<T: Equal + Copy + Owned>(
+  sequence: [T],
+  pieces: [Piece<List<T>>],
+  term: Term,
+) -> Bool {
+  claim result == (sequence == joined(pieces, term))
+
+  var end = sequence.size
+  for at, piece in reverse pieces {
+    invariant 0 <= end <= sequence.size
+    invariant (sequence == joined(pieces, term)) == (sequence[..end] == joined(pieces[..at], term))
+
+    part = piece.part(term)
+    if part.size > end or sequence[end - part.size..end] != part { return false }
+    end -= part.size
+  }
+
+  end == 0
+}
+
 // The claims use this in place of `rebuild` and `part`, so that a slip in those can't hide.
 pub spec fn joined<T: Copy + Owned>(pieces: [Piece<List<T>>], term: Term) -> [T] {
   last = pieces.last() else return []

@@ -11,7 +11,7 @@ part paths, shortcut, proofs/goals, proofs/paths, proofs/sketches, proofs/work
 
 import ./cuts { Cut, are_cuts, is_piece }
 import ./proportion {
-  Cutting, Cuttings, Piece, Puzzle, Solution, Spelling, counts_balance, joined, rebuilds,
+  Cutting, Cuttings, Piece, Puzzle, Solution, Spelling, checked, counts_balance, joined, rebuilds,
 }
 import ./reach { Kind, Point, Reach }
 import ./similarity { ends_alike, shared_beginning, shared_ending }

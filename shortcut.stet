@@ -150,7 +150,7 @@ fn Shortcut.finish<T: Key + Copy + Owned>(
 
   spec spelling = Spelling<T> { symbols: fourth }
   pieces = @given.pieces(sketch.path, proof_only(spelling))
-  found.push(Solution { fourth, pieces })
+  found.push(checked(Solution { fourth, pieces }, @given.first, @given.second, @given.third))
 }
 
 // Adds a sketch for each place where the next piece might start. Returns false if that would take

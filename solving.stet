@@ -62,41 +62,12 @@ pub fn solve<T: Key + Copy + Owned>(
   for at, pieces in take found {
     invariant solutions.size == at
 
-    solutions.push(checked(pieces, first, second, third))
+    solution = Solution { fourth: rebuild(pieces, :fourth), pieces }
+    solutions.push(checked(solution, first, second, third))
   }
 
   solutions.sort_by(solution => solution.pieces.size)
   solutions
-}
-
-// The search is proved to pass this check. It still runs, for the kinds of symbol that the proofs
-// aren't checked with.
-fn checked<T: Equal + Copy + Owned>(
-  take pieces: List<Piece<List<T>>>,
-  first: [T],
-  second: [T],
-  third: [T],
-) -> Solution<List<T>> {
-  proved require Puzzle<T> { first, second, third }.is_cut_by(pieces)
-  claim never panics
-  claim rebuilds(result.pieces, first, second, third, result.fourth)
-  claim is_balanced(first, second, third, result.fourth)
-  claim identical(result.pieces, pieces)
-
-  if rebuild(pieces, :first) != first
-      or rebuild(pieces, :second) != second
-      or rebuild(pieces, :third) != third {
-    panic("the search's pieces don't rebuild the given sequences")
-  }
-
-  prove every symbol: T {
-    first.count_of(symbol) + joined(pieces, :fourth).count_of(symbol)
-      == second.count_of(symbol) + third.count_of(symbol)
-  } by {
-    counts_balance(pieces, symbol)
-  }
-
-  Solution { fourth: rebuild(pieces, :fourth), pieces }
 }
 
 // Does what `solve` does, for texts. Each Char is a symbol, so none is ever cut in two.
