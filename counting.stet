@@ -17,6 +17,14 @@ type Tally<T> = Map<List<T>, List<Vote<List<T>>>>
 // The caller's `max_votes`, and how many of those haven't been cast.
 type Quota { limit: Size, left: Size }
 
+// A count that's under way. Each voter in turn adds its solutions, if there's `room` for them.
+type Count<T: Key + Owned> {
+  tally: Tally<T>,
+  max_solutions: Size?,
+  quota: Quota?,
+  progress: ProofOnly<Progress<T>>,
+}
+
 // Has the chosen examples vote, and returns the candidates, best first.
 fn take_vote<T: Key + Copy + Owned>(
   examples: [Example<List<T>>],
@@ -24,12 +32,9 @@ fn take_vote<T: Key + Copy + Owned>(
   chosen: [Voter],
   max_solutions: Size?,
   max_votes: Size?,
-  edit memo: Memo<T>?,
   poll: ProofOnly<Poll<T>>,
 ) -> List<Candidate<List<T>>> {
   proved require poll.examples == examples, poll.input == input, poll.has_voters(chosen)
-  proved require is_true_memo(memo, examples, input)
-  claim is_true_memo(memo, examples, input)
   claim terminates
   claim never panics except [too_long]
   claim before too_long(_) { has_huge(examples) or is_huge(input) }
@@ -52,66 +57,82 @@ fn take_vote<T: Key + Copy + Owned>(
     every i in 1..result.size { result[i - 1].votes.size >= result[i].votes.size }
   }
 
-  var tally = Tally<T>(), quota = max_votes.map(limit => Quota { limit, left: limit })
-  spec var ballots = Ballots<T> { all: [] }
+  var count = Count<T>.new(max_solutions, max_votes, proof_only(nothing_counted(poll, chosen)))
   for turn, voter in chosen {
-    invariant every output, votes in tally {
-      are_fair(poll, votes, output) and are_from(votes, chosen[..turn])
-    }
-
-    invariant every done in chosen[..turn] {
-      every output: List<T> {
-        not is_best(poll.puzzle(examples[done.example]), output)
-          or is_counted(tally, output, done.example)
-      }
-    }
-
-    invariant if max_solutions is some(most) {
-      every done in chosen[..turn] {
-        not poll.puzzle(examples[done.example]).has_more_solutions_than(most, 0)
-      }
-    }
-
-    invariant is_true_memo(memo, examples, input)
-    invariant ballots.all.size == count_votes(tally)
-    invariant are_ballots_of(poll, ballots.all, chosen[..turn])
-    invariant every ballot in ballots.all { tally.has(ballot.output) }
-    invariant quota?.limit == max_votes
-    invariant if quota is some(votes) { votes.left == votes.limit - ballots.all.size }
+    invariant count.is_at(turn, poll, chosen, max_solutions, max_votes)
 
     example = examples[voter.example]
-    proof too_many_are_owed(poll, chosen, turn, ballots)
-    solutions = recalled(edit memo, examples, voter.example, input, max_solutions, quota)
-      else solve_within(example, input, max_solutions, quota)
-    proof voter_fits(poll, example)
-    spec (before, best) = (tally, solutions)
-    proof ballots_are_added(poll, chosen, turn, ballots, best)
-    spec ballots = Ballots<T> { all: ballots.all + ballots_for(voter, best) }
-    if edit quota is some(votes) { votes.left -= solutions.size }
-    cast_votes(edit tally, voter, solutions)
-    proof fair_votes_are_added(poll, chosen, turn, best, before, tally)
-    proof owed_votes_are_added(poll.puzzle(example), voter, best, before, tally)
+    proof count.room_is_exact()
+    solutions = solve(example.input, example.output, input, max_solutions: count.room()) catch e {
+      if count.quota is some(votes) and votes.left == e.limit {
+        fail TooManyVotes { limit: votes.limit }
+      }
+
+      fail e
+    }
+
+    count.add(voter, solutions)
   }
 
-  proof no_more_are_owed(poll, chosen, ballots)
-  ranking.rank(tally)
+  count.candidates()
 }
 
-// Returns a voter's best solutions. The search stops at whichever limit is nearer, since one voter
-// alone can have too many to hold.
-fn solve_within<T: Key + Copy + Owned>(
-  example: Example<List<T>>,
-  input: [T],
+fn Count.new<T: Key + Copy + Owned>(
   max_solutions: Size?,
-  quota: Quota?,
-) -> List<Solution<List<T>>> {
-  if quota is some(votes) and votes.left <= (max_solutions else votes.left) {
-    return solve(example.input, example.output, input, max_solutions: votes.left) catch _ {
-      fail TooManyVotes { limit: votes.limit }
-    }
-  }
+  max_votes: Size?,
+  start: ProofOnly<Progress<T>>,
+) -> Count<T> {
+  proved require start.poll.has_voters(start.chosen), start.turn == 0, start.ballots.all.is_empty()
+  claim result.is_at(0, start.poll, start.chosen, max_solutions, max_votes)
 
-  solve(example.input, example.output, input, max_solutions: max_solutions)
+  quota = max_votes.map(limit => Quota { limit, left: limit })
+  Count { tally: Tally<T>(), max_solutions, quota, progress: start }
+}
+
+// Returns the most solutions that the next voter may have, by whichever limit is nearer. Its search
+// should stop there, since one voter alone can have too many to hold.
+fn Count.room(self) -> Size? {
+  votes = @quota else return @max_solutions
+  min(votes.left, @max_solutions else votes.left)
+}
+
+// Gives the next voter's vote to each of its best solutions.
+fn Count.add<T: Key + Copy + Owned>(
+  edit self,
+  voter: Voter,
+  take solutions: List<Solution<List<T>>>,
+) {
+  spec poll = old @progress.poll
+  spec chosen = old @progress.chosen
+  spec turn = old @progress.turn
+  proved require @is_true(), @progress.chosen.get(@progress.turn) == voter
+  proved require is_best_of(solutions, @progress.poll.examples, voter.example, @progress.poll.input)
+  proved require if @room() is some(most) { solutions.size <= most }
+  claim @is_at(turn + 1, poll, chosen, old @max_solutions, (old self).quota?.limit)
+
+  spec puzzle = poll.puzzle(poll.examples[voter.example])
+  spec (before, best) = (@tally, solutions)
+  proof puzzle.has_no_more_than(best.map(solution => solution.pieces), 0)
+  proof ballots_are_added(poll, chosen, turn, @progress.ballots, best)
+  @progress = proof_only(@progress.after(voter, best))
+  if edit @quota is some(votes) { votes.left -= solutions.size }
+  cast_votes(edit @tally, voter, solutions)
+  proof fair_votes_are_added(poll, chosen, turn, best, before, @tally)
+  proof owed_votes_are_added(puzzle, voter, best, before, @tally)
+}
+
+// Ends a count in which every voter has had its turn, and returns the candidates, best first.
+fn Count.candidates<T: Key + Copy + Owned>(take self) -> List<Candidate<List<T>>> {
+  spec poll = old @progress.poll
+  spec max_votes = (old self).quota?.limit
+  proved require @is_true(), @progress.turn == @progress.chosen.size
+  claim not outcome.passes_max_solutions(poll, old @max_solutions)
+  claim not outcome.passes_max_votes(poll, max_votes)
+  claim Outcome<T> { poll, candidates: result }.is_true_within(max_votes)
+  claim if old @progress.turn > 0 { result.size > 0 }
+
+  proof no_more_are_owed(poll, @progress.chosen, @progress.ballots)
+  ranking.rank(@tally)
 }
 
 // Gives each solution one more vote.

@@ -66,22 +66,25 @@ pub fn decide<T: Key + Copy + Owned>(
   }
 
   chosen = electorate.choose(examples, input, settings.voters, settings.similarity)
-  var no_memo: Memo<T>? = none
-  prediction = predict_by(
-    examples,
-    input,
-    chosen,
-    max_solutions,
-    max_votes,
-    edit no_memo,
-    proof_only(asked.poll()),
-  )
+  prediction =
+    predict_by(examples, input, chosen, max_solutions, max_votes, proof_only(asked.poll()))
   answer = prediction.answer(settings)
   Decision { answer, candidates: ranking.shortened(prediction.candidates, top) }
 }
 
 // All that a decision needs to know of a vote. One that's over a limit has no candidates.
 type Prediction<T> { voter_count: Size, is_over_limit: Bool, candidates: List<Candidate<List<T>>> }
+
+fn Prediction.within_limits(
+  voter_count: Size,
+  take candidates: List<Candidate<List<T>>>,
+) -> Prediction<T> {
+  Prediction { voter_count, is_over_limit: false, candidates }
+}
+
+fn Prediction.over_limit(voter_count: Size) -> Prediction<T> {
+  Prediction { voter_count, is_over_limit: true, candidates: [] }
+}
 
 spec fn Prediction.is_for<T: Key + Copy + Owned>(
   self,
@@ -106,28 +109,17 @@ fn predict_by<T: Key + Copy + Owned>(
   chosen: [Voter],
   max_solutions: Size?,
   max_votes: Size?,
-  edit memo: Memo<T>?,
   poll: ProofOnly<Poll<T>>,
 ) -> Prediction<T> {
   proved require poll.examples == examples, poll.input == input, poll.has_voters(chosen)
-  proved require is_true_memo(memo, examples, input)
-  claim is_true_memo(memo, examples, input)
   claim result.is_for(poll, max_solutions, max_votes) and result.voter_count == chosen.size
 
   proof poll.counts_voters(chosen)
-  candidates = take_vote(
-    examples,
-    input,
-    chosen,
-    max_solutions,
-    max_votes,
-    edit memo,
-    poll,
-  ) catch _ {
-    return Prediction { voter_count: chosen.size, is_over_limit: true, candidates: [] }
+  candidates = take_vote(examples, input, chosen, max_solutions, max_votes, poll) catch _ {
+    return Prediction.over_limit(chosen.size)
   }
 
-  Prediction { voter_count: chosen.size, is_over_limit: false, candidates }
+  Prediction.within_limits(chosen.size, candidates)
 }
 
 fn Prediction.answer<T: Key + Copy + Owned>(self, settings: Settings) -> Answer<List<T>> {

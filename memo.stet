@@ -1,67 +1,108 @@
-// Gets voters' solutions quickly, for the several predictions that recommending makes of one input.
-// The other calls have no memo, since they show their pieces and the order of their ties, and the
-// shortcut's aren't always those of `solve`.
+// Takes the several votes that recommending needs for one input, and solves each voter just once.
+// In a large alphabet most examples share nothing with the input, so the whole store can tie and
+// vote under each similarity.
+//
+// It also tries the shortcut first. The other calls can't, since they show their pieces and the
+// order of their ties, and the shortcut's aren't always those of `solve`.
 
 part of analogy
 
-// The best solutions of some examples, by their positions. They're moved to a prediction's votes
-// and back again, since to copy them would take longer than all the rest. An example that the
-// shortcut gave up on has an empty list, so that it isn't tried again.
-type Memo<T> = Map<Size, List<Solution<List<T>>>>
+// The best solutions of some examples, by their positions.
+type ByVoter<T> = Map<Size, List<Solution<List<T>>>>
 
-// Returns a voter's best solutions from the memo, or else by the shortcut. It returns none if
-// there's no memo, the shortcut gives up, or they pass a limit.
-fn recalled<T: Key + Copy + Owned>(
-  edit memo: Memo<T>?,
+// Solutions are moved from `kept` to a prediction's votes and back again, since to copy them would
+// take longer than all the rest. `too_hard` has the examples that the shortcut gave up on.
+type Memo<T> {
   examples: [Example<List<T>>],
-  at: Size,
   input: [T],
+  kept: ByVoter<T> = Map(),
+  too_hard: Set<Size> = Set(),
+}
+
+// Does what `predict_by` does, though the pieces and the order of ties may differ.
+fn Memo.predict_by<T: Key + Copy + Owned>(
+  edit self,
+  chosen: [Voter],
   max_solutions: Size?,
-  quota: Quota?,
-) -> List<Solution<List<T>>>? {
-  proved require at < examples.size, is_true_memo(memo, examples, input)
+  max_votes: Size?,
+  poll: ProofOnly<Poll<T>>,
+) -> Prediction<T> {
+  proved require @is_for(poll.examples, poll.input), poll.has_voters(chosen)
+  claim @is_for(poll.examples, poll.input)
+  claim result.is_for(poll, max_solutions, max_votes)
+
+  proof poll.counts_voters(chosen)
+  var count = Count<T>.new(max_solutions, max_votes, proof_only(nothing_counted(poll, chosen)))
+  for turn, voter in chosen {
+    invariant count.is_at(turn, poll, chosen, max_solutions, max_votes)
+    invariant @is_for(poll.examples, poll.input)
+
+    proof count.room_is_exact()
+    solutions = @take_solutions(voter.example, count.room()) catch _ {
+      return Prediction.over_limit(chosen.size)
+    }
+
+    count.add(voter, solutions)
+  }
+
+  Prediction.within_limits(chosen.size, count.candidates())
+}
+
+// Returns the best solutions of an example that fits, in the quickest way that's open. Like
+// `solve`, it fails if there are more than `limit`.
+fn Memo.take_solutions<T: Key + Copy + Owned>(
+  edit self,
+  at: Size,
+  limit: Size?,
+) -> List<Solution<List<T>>> {
+  spec examples = old @examples
+  spec input = old @input
+  proved require at < @examples.size, @is_for(@examples, @input)
 
   spec puzzle = Puzzle<T> { first: examples[at].input, second: examples[at].output, third: input }
-  claim is_true_memo(memo, examples, input)
-  claim if result is some(solutions) {
-    puzzle.has_best(solutions)
-      and (if max_solutions is some(most) { not puzzle.has_more_solutions_than(most, 0) })
-      and if quota is some(votes) { solutions.size <= votes.left }
+  claim @is_for(examples, input)
+  claim if fails {
+    limit is some(most) and puzzle.has_more_solutions_than(most, 0)
   }
 
-  edit kept = memo else return none
-  example = examples[at]
-  solutions =
-    kept.swap_remove(at) else search.find_few(example.input, example.output, input) else []
-  if solutions.is_empty() {
-    kept[at] = []
-    return none
-  }
+  claim if succeeds and limit is some(most) { result.size <= most }
+  claim if succeeds and puzzle.has_solution() { is_best_of(result, examples, at, input) }
 
-  if max_solutions is some(most) and solutions.size > most { return none }
-  if quota is some(votes) and solutions.size > votes.left { return none }
+  example = @examples[at]
+  solutions = @kept.swap_remove(at)
+    else @try_shortcut(at)
+    else solve(example.input, example.output, @input, max_solutions: limit)
 
-  proof puzzle.has_no_more_than(solutions.map(solution => solution.pieces), 0)
+  if limit is some(most) and solutions.size > most { fail TooManySolutions { limit: most } }
+  solutions
+}
+
+// Returns none if the shortcut gives up on the example, or has before.
+fn Memo.try_shortcut<T: Key + Copy + Owned>(edit self, at: Size) -> List<Solution<List<T>>>? {
+  proved require at < @examples.size
+
+  if @too_hard.has(at) { return none }
+  solutions = search.find_few(@examples[at].input, @examples[at].output, @input)
+  if solutions is none { @too_hard.add(at) }
   solutions
 }
 
 // Takes apart the candidates of a prediction that's no longer needed, and keeps their solutions.
-fn keep_solutions<T: Key + Copy + Owned>(
-  edit memo: Memo<T>?,
+fn Memo.take_back<T: Key + Copy + Owned>(
+  edit self,
   take candidates: List<Candidate<List<T>>>,
   poll: ProofOnly<Poll<T>>,
 ) {
-  proved require is_true_memo(memo, poll.examples, poll.input)
+  proved require @is_for(poll.examples, poll.input)
   proved require candidates.is_empty() or Outcome<T> { poll, candidates }.is_true_within(none)
-  claim is_true_memo(memo, poll.examples, poll.input)
+  claim @is_for(poll.examples, poll.input)
 
-  edit kept = memo else return
   regrouped = by_voter(candidates)
   proof voters_have_best(poll, old candidates, regrouped)
-  for at, solutions in take regrouped { kept[at] = solutions }
+  for at, solutions in take regrouped { @kept[at] = solutions }
 }
 
-fn by_voter<T: Key + Copy + Owned>(take candidates: List<Candidate<List<T>>>) -> Memo<T> {
+fn by_voter<T: Key + Copy + Owned>(take candidates: List<Candidate<List<T>>>) -> ByVoter<T> {
   proved require candidates.all_distinct(candidate => candidate.output)
   proved require every candidate in candidates {
     candidate.votes.all_distinct(vote => vote.example)
@@ -69,7 +110,7 @@ fn by_voter<T: Key + Copy + Owned>(take candidates: List<Candidate<List<T>>>) ->
 
   claim regroups(result, old candidates)
 
-  var regrouped = Memo<T>()
+  var regrouped = ByVoter<T>()
   for done, candidate in take candidates {
     invariant regroups(regrouped, (old candidates)[..done])
 

@@ -80,9 +80,7 @@ pub fn predict<T: Key + Copy + Owned>(
   }
 
   chosen = electorate.choose(examples, input, voters, similarity)
-  var no_memo: Memo<T>? = none
-  candidates =
-    take_vote(examples, input, chosen, max_solutions, max_votes, edit no_memo, proof_only(poll))
+  candidates = take_vote(examples, input, chosen, max_solutions, max_votes, proof_only(poll))
   proof if poll.is_stored() { outcome.stored_is_repeated(poll, candidates) }
   best = ranking.shortened(candidates, top)
   proof ranking.closer_ranks_higher(best)

@@ -81,9 +81,6 @@ fn try_each<T: Key + Copy + Owned>(
 
 // Returns the verdict that `assess` would give one input, under each of the settings. Neighbors in
 // the list mostly have the same voters, so they share the search for those, and their vote.
-//
-// In a large alphabet most examples share nothing with the input, so the whole store can tie and
-// vote under each similarity. With a memo, each voter is solved just once, and quickly.
 fn verdicts_on<T: Key + Copy + Owned>(
   examples: [Example<List<T>>],
   input: List<T>,
@@ -99,10 +96,10 @@ fn verdicts_on<T: Key + Copy + Owned>(
   (others, stored) = (without(examples, input), stored_outputs(examples, input))
 
   var verdicts = List<Verdict>(), shortlist = List<Voter>()
-  var memo: Memo<T>? = Memo<T>()
+  var memo = Memo<T> { examples: others, input }
   var prediction = Prediction<T> { voter_count: 0, is_over_limit: false, candidates: [] }
   for at, settings in tried {
-    invariant verdicts.size == at and is_true_memo(memo, others, input)
+    invariant verdicts.size == at and memo.is_for(others, input)
     invariant every i, verdict in verdicts { store.gives_only(input, tried[i], verdict) }
     invariant if at > 0 {
       is_kept_for(store.question(input, tried[at - 1]), shortlist, prediction)
@@ -120,16 +117,8 @@ fn verdicts_on<T: Key + Copy + Owned>(
     )
     if is_new or chosen.size != prediction.voter_count {
       spec earlier = store.question(input, tried[max(at - 1, 0)]).poll()
-      keep_solutions(edit memo, replace(edit prediction.candidates, []), proof_only(earlier))
-      prediction = predict_by(
-        others,
-        input,
-        chosen,
-        max_solutions,
-        max_votes,
-        edit memo,
-        proof_only(asked.poll()),
-      )
+      memo.take_back(replace(edit prediction.candidates, []), proof_only(earlier))
+      prediction = memo.predict_by(chosen, max_solutions, max_votes, proof_only(asked.poll()))
     } else {
       proof prediction_is_shared(prediction, store.question(input, tried[at - 1]), asked, chosen)
     }

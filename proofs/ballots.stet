@@ -88,6 +88,27 @@ proof fn too_many_are_owed<T: Key + Copy + Owned>(
   }
 }
 
+// The next voter has a solution, and passes a limit if it has more than there's room for.
+proof fn Count.room_is_exact<T: Key + Copy + Owned>(self) {
+  require @is_true(),
+    0 <= @progress.turn < @progress.chosen.size,
+    @progress.poll.has_voters(@progress.chosen)
+
+  spec poll = @progress.poll
+  spec example = poll.examples[@progress.chosen[@progress.turn].example]
+  claim poll.fits(example)
+  claim if @max_solutions is some(most) and poll.puzzle(example).has_more_solutions_than(most, 0) {
+    outcome.passes_max_solutions(poll, most)
+  }
+
+  claim if @quota is some(votes) and poll.puzzle(example).has_more_solutions_than(votes.left, 0) {
+    outcome.passes_max_votes(poll, votes.limit)
+  }
+
+  voter_fits(poll, example)
+  too_many_are_owed(poll, @progress.chosen, @progress.turn, @progress.ballots)
+}
+
 proof fn no_more_are_owed<T: Key + Copy + Owned>(
   poll: Poll<T>,
   chosen: [Voter],

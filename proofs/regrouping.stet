@@ -2,22 +2,18 @@
 
 part of analogy
 
-spec fn is_true_memo<T: Key + Copy + Owned>(
-  memo: Memo<T>?,
-  examples: [Example<List<T>>],
-  input: [T],
-) -> Bool {
-  if memo is some(kept) { are_best_of(kept, examples, input) } else { true }
+spec fn Memo.is_for<T: Key + Copy + Owned>(self, examples: [Example<List<T>>], input: [T]) -> Bool {
+  identical(@examples, examples)
+    and identical(@input, input)
+    and are_best_of(@kept, examples, input)
 }
 
 spec fn are_best_of<T: Key + Copy + Owned>(
-  memo: Memo<T>,
+  kept: ByVoter<T>,
   examples: [Example<List<T>>],
   input: [T],
 ) -> Bool {
-  every at, solutions in memo {
-    solutions.is_empty() or is_best_of(solutions, examples, at, input)
-  }
+  every at, solutions in kept { is_best_of(solutions, examples, at, input) }
 }
 
 spec fn is_best_of<T: Key + Copy + Owned>(
@@ -32,15 +28,15 @@ spec fn is_best_of<T: Key + Copy + Owned>(
     and Puzzle<T> { first: example.input, second: example.output, third: input }.has_best(solutions)
 }
 
-spec fn kept_for<T: Key + Copy + Owned>(memo: Memo<T>, at: Size) -> [Solution<List<T>>] {
-  if memo.get(at) is some(solutions) { solutions } else { [] }
+spec fn kept_for<T: Key + Copy + Owned>(kept: ByVoter<T>, at: Size) -> [Solution<List<T>>] {
+  if kept.get(at) is some(solutions) { solutions } else { [] }
 }
 
 // Whether each vote's example has got the output as one more solution, and nothing else has
 // changed.
 spec fn has_taken_back<T: Key + Copy + Owned>(
-  before: Memo<T>,
-  after: Memo<T>,
+  before: ByVoter<T>,
+  after: ByVoter<T>,
   output: List<T>,
   votes: [Vote<List<T>>],
 ) -> Bool {
@@ -67,23 +63,26 @@ spec fn is_voted_for<T: Key + Copy + Owned>(
   }
 }
 
-// Whether the memo has a solution for each vote, and no others.
-spec fn regroups<T: Key + Copy + Owned>(memo: Memo<T>, candidates: [Candidate<List<T>>]) -> Bool {
-  (every at, solutions in memo {
+// Whether there's a solution for each vote, and no others.
+spec fn regroups<T: Key + Copy + Owned>(
+  kept: ByVoter<T>,
+  candidates: [Candidate<List<T>>],
+) -> Bool {
+  (every at, solutions in kept {
     solutions.size > 0
       and solutions.all_distinct(solution => solution.fourth)
       and every solution in solutions { is_voted_for(solution, at, candidates) }
   })
     and every candidate in candidates {
       every vote in candidate.votes {
-        any solution in kept_for(memo, vote.example) { solution.fourth == candidate.output }
+        any solution in kept_for(kept, vote.example) { solution.fourth == candidate.output }
       }
     }
 }
 
 proof fn regroups_one_more<T: Key + Copy + Owned>(
-  before: Memo<T>,
-  after: Memo<T>,
+  before: ByVoter<T>,
+  after: ByVoter<T>,
   candidates: [Candidate<List<T>>],
   done: Int,
 ) {
@@ -96,13 +95,13 @@ proof fn regroups_one_more<T: Key + Copy + Owned>(
 proof fn voters_have_best<T: Key + Copy + Owned>(
   poll: Poll<T>,
   candidates: [Candidate<List<T>>],
-  memo: Memo<T>,
+  kept: ByVoter<T>,
 ) {
   require candidates.is_empty() or Outcome<T> { poll, candidates }.is_true_within(none)
-  require regroups(memo, candidates)
-  claim are_best_of(memo, poll.examples, poll.input)
+  require regroups(kept, candidates)
+  claim are_best_of(kept, poll.examples, poll.input)
 
-  prove every at, solutions in memo { is_best_of(solutions, poll.examples, at, poll.input) } by {
+  prove every at, solutions in kept { is_best_of(solutions, poll.examples, at, poll.input) } by {
     voter_has_best(poll, candidates, at, solutions)
   }
 }

@@ -2,6 +2,68 @@
 
 part of analogy
 
+// How many of a poll's voters have had their turn in a count, and the votes that they cast.
+spec data Progress<T> { poll: Poll<T>, chosen: List<Voter>, turn: Int, ballots: Ballots<T> }
+
+spec fn nothing_counted<T: Copy + Owned>(poll: Poll<T>, chosen: [Voter]) -> Progress<T> {
+  Progress { poll, chosen, turn: 0, ballots: Ballots { all: [] } }
+}
+
+spec fn Progress.after<T: Copy + Owned>(
+  self,
+  voter: Voter,
+  solutions: [Solution<List<T>>],
+) -> Progress<T> {
+  ballots = Ballots<T> { all: @ballots.all + ballots_for(voter, solutions) }
+  Progress { ..self, turn: @turn + 1, ballots }
+}
+
+// Whether a count has just the votes that the voters so far owe, and they pass neither limit.
+spec fn Count.is_true<T: Key + Copy + Owned>(self) -> Bool {
+  opaque
+
+  (poll, ballots) = (@progress.poll, @progress.ballots.all)
+  if not (poll.has_voters(@progress.chosen) and 0 <= @progress.turn <= @progress.chosen.size) {
+    return false
+  }
+
+  done = @progress.chosen[..@progress.turn]
+  (every output, votes in @tally { are_fair(poll, votes, output) and are_from(votes, done) })
+    and (every voter in done {
+      every output: List<T> {
+        not is_best(poll.puzzle(poll.examples[voter.example]), output)
+          or is_counted(@tally, output, voter.example)
+      }
+    })
+    and (if @max_solutions is some(most) {
+      every voter in done {
+        not poll.puzzle(poll.examples[voter.example]).has_more_solutions_than(most, 0)
+      }
+    })
+    and ballots.size == count_votes(@tally)
+    and ballots.size >= done.size
+    and are_ballots_of(poll, ballots, done)
+    and (every ballot in ballots { @tally.has(ballot.output) })
+    and if @quota is some(votes) { votes.left == votes.limit - ballots.size }
+}
+
+// Whether it's a true count of this poll, with these limits, that has got to this turn.
+spec fn Count.is_at<T: Key + Copy + Owned>(
+  self,
+  turn: Int,
+  poll: Poll<T>,
+  chosen: [Voter],
+  max_solutions: Size?,
+  max_votes: Size?,
+) -> Bool {
+  @is_true()
+    and @progress.turn == turn
+    and identical(@progress.poll, poll)
+    and @progress.chosen == chosen
+    and @max_solutions == max_solutions
+    and @quota?.limit == max_votes
+}
+
 spec fn are_from<S>(votes: [Vote<S>], voters: [Voter]) -> Bool {
   every vote in votes {
     any voter in voters {
