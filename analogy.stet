@@ -11,6 +11,7 @@ part deciding
 part assessing
 part recommending
 part counting
+part predictor
 part memo
 part texts
 part proofs/ballots

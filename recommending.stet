@@ -79,8 +79,7 @@ fn try_each<T: Key + Copy + Owned>(
   trials
 }
 
-// Returns the verdict that `assess` would give one input, under each of the settings. Neighbors in
-// the list mostly have the same voters, so they share the search for those, and their vote.
+// Returns the verdict that `assess` would give one input, under each of the settings.
 fn verdicts_on<T: Key + Copy + Owned>(
   examples: [Example<List<T>>],
   input: List<T>,
@@ -95,56 +94,32 @@ fn verdicts_on<T: Key + Copy + Owned>(
 
   (others, stored) = (without(examples, input), stored_outputs(examples, input))
 
-  var verdicts = List<Verdict>(), shortlist = List<Voter>()
-  var memo = Memo<T> { examples: others, input }
-  var prediction = Prediction<T> { voter_count: 0, is_over_limit: false, candidates: [] }
+  // Choosing is slow, so it's done once for each similarity. Fewer voters are the first of these.
+  shortlists =
+    Similarity.all.map(similarity => electorate.choose(others, input, most_voters, similarity))
+
+  var verdicts = List<Verdict>()
+  var predictor = Predictor<T>.new(others, input, max_solutions, max_votes)
   for at, settings in tried {
-    invariant verdicts.size == at and memo.is_for(others, input)
+    invariant verdicts.size == at and predictor.is_for(others, input, max_solutions, max_votes)
     invariant every i, verdict in verdicts { store.gives_only(input, tried[i], verdict) }
-    invariant if at > 0 {
-      is_kept_for(store.question(input, tried[at - 1]), shortlist, prediction)
-    }
 
-    spec asked = store.question(input, settings)
-    is_new = at == 0 or settings.similarity != tried[at - 1].similarity
-    if is_new {
-      shortlist = electorate.choose(others, input, most_voters, settings.similarity)
-    }
-
+    spec poll = store.question(input, settings).poll()
+    shortlist = shortlists[Int(settings.similarity)]
     chosen = electorate.first_voters(shortlist, settings.voters)
-    proof Poll { ..asked.poll(), wanted: most_voters }.has_first_voters(
-      shortlist, settings.voters, chosen,
-    )
-    if is_new or chosen.size != prediction.voter_count {
-      spec earlier = store.question(input, tried[max(at - 1, 0)]).poll()
-      memo.take_back(replace(edit prediction.candidates, []), proof_only(earlier))
-      prediction = memo.predict_by(chosen, max_solutions, max_votes, proof_only(asked.poll()))
-    } else {
-      proof prediction_is_shared(prediction, store.question(input, tried[at - 1]), asked, chosen)
-    }
+    proof Poll { ..poll, wanted: most_voters }.has_first_voters(shortlist, settings.voters, chosen)
 
-    answer = prediction.answer(settings)
+    predictor.update(chosen, proof_only(poll))
+    answer = predictor.latest.answer(settings)
     proof store.gives_one_verdict(input, settings, Decision {
       answer,
-      candidates: prediction.candidates,
+      candidates: predictor.latest.candidates,
     })
 
     verdicts.push(verdict_on(answer, stored))
   }
 
   verdicts
-}
-
-// Whether the shortlist has the most voters, and the prediction is by those of them that are asked.
-spec fn is_kept_for<T: Key + Copy + Owned>(
-  asked: Question<T>,
-  shortlist: [Voter],
-  prediction: Prediction<T>,
-) -> Bool {
-  Poll { ..asked.poll(), wanted: most_voters }.has_voters(shortlist)
-    and prediction.voter_count <= shortlist.size
-    and asked.poll().has_voters(shortlist[..prediction.voter_count])
-    and prediction.is_for(asked.poll(), asked.max_solutions, asked.max_votes)
 }
 
 fn combined_settings() -> List<Settings> {

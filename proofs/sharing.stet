@@ -2,23 +2,43 @@
 
 part of analogy
 
-proof fn prediction_is_shared<T: Key + Copy + Owned>(
-  prediction: Prediction<T>,
-  earlier: Question<T>,
-  asked: Question<T>,
-  chosen: [Voter],
-) {
-  spec (old_poll, poll) = (earlier.poll(), asked.poll())
+// Whether the predictor has this store, input and limits, and all that it remembers is true.
+spec fn Predictor.is_for<T: Key + Copy + Owned>(
+  self,
+  examples: [Example<List<T>>],
+  input: [T],
+  max_solutions: Size?,
+  max_votes: Size?,
+) -> Bool {
+  @memo.is_for(examples, input)
+    and identical(@poll.examples, examples)
+    and identical(@poll.input, input)
+    and @max_solutions == max_solutions
+    and @max_votes == max_votes
+    and if @voters.is_empty() {
+      @latest.voter_count == 0 and not @latest.is_over_limit and @latest.candidates.is_empty()
+    } else {
+      @poll.has_voters(@voters) and @latest.is_for(@poll, max_solutions, max_votes)
+    }
+}
 
-  require identical(asked, Question { ..earlier, settings: asked.settings })
-  require asked.settings.similarity == earlier.settings.similarity
-  require old_poll.has_voters(chosen), poll.has_voters(chosen)
-  require prediction.is_for(old_poll, asked.max_solutions, asked.max_votes)
+proof fn prediction_is_shared<T: Key + Copy + Owned>(predictor: Predictor<T>, poll: Poll<T>) {
+  spec earlier = predictor.poll
 
-  claim prediction.is_for(poll, asked.max_solutions, asked.max_votes)
+  require predictor.is_for(poll.examples, poll.input, predictor.max_solutions, predictor.max_votes)
+  require poll.has_voters(predictor.voters)
 
-  prove every example in poll.examples { old_poll.may_vote(example) == poll.may_vote(example) }
-  prove old_poll.count_voters() == poll.count_voters()
+  claim predictor.latest.is_for(poll, predictor.max_solutions, predictor.max_votes)
+
+  poll.counts_voters(predictor.voters)
+  if not predictor.voters.is_empty() {
+    prove every example in poll.examples { earlier.may_vote(example) == poll.may_vote(example) }
+    prove every example in poll.examples {
+      if poll.may_vote(example) { earlier.distance(example) == poll.distance(example) }
+    }
+
+    prove earlier.count_voters() == poll.count_voters()
+  }
 }
 
 proof fn filters_settings(trials: [Recommendation], keep: fn(Settings) -> Bool) {
