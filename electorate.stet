@@ -132,7 +132,7 @@ pub fn first_voters(chosen: [Voter], wanted: VoterCount) -> [Voter] {
   claim if are_in_order(chosen) { are_first(result, chosen, wanted) }
 
   last = chosen.get(wanted - 1) else return chosen
-  chosen[..chosen.find_where(voter => voter.distance > last.distance) else chosen.size]
+  chosen[..chosen.partition_point(voter => voter.distance <= last.distance)]
 }
 
 // Returns all the examples, closest first.

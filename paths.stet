@@ -47,7 +47,9 @@ fn Path.cuts(self) -> List<Cut> {
   claim result == listed(@trail)
   claim terminates
 
-  var found = [@trail.cut].list(), rest = @trail.earlier
+  // A list that starts empty gets room for several cuts, where one made from a cut has to grow.
+  var found = List<Cut>(), rest = @trail.earlier
+  found.push(@trail.cut)
   while rest is some(trail) {
     invariant listed(@trail)
       == (if rest is some(earlier) { listed(earlier) } else { [] }) + found.reversed()
@@ -58,5 +60,6 @@ fn Path.cuts(self) -> List<Cut> {
     rest = trail.earlier
   }
 
-  found.reversed()
+  found.reverse()
+  found
 }
