@@ -15,6 +15,7 @@ part predictor
 part memo
 part texts
 part proofs/ballots
+part proofs/choosing
 part proofs/regrouping
 part proofs/sharing
 part proofs/tally

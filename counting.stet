@@ -53,9 +53,6 @@ fn take_vote<T: Key + Copy + Owned>(
   claim if succeeds { outcome.has_true_votes(poll, result) }
   claim if succeeds { outcome.has_every_output(poll, result) }
   claim if succeeds { ranking.are_ranked(result) }
-  claim if succeeds {
-    every i in 1..result.size { result[i - 1].votes.size >= result[i].votes.size }
-  }
 
   var count = Count<T>.new(max_solutions, max_votes, proof_only(nothing_counted(poll, chosen)))
   for turn, voter in chosen {

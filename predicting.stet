@@ -57,6 +57,9 @@ pub fn predict<T: Key + Copy + Owned>(
   claim if succeeds { result.all_distinct(candidate => candidate.output) }
   claim if succeeds and top is none { outcome.has_true_votes(poll, result) }
   claim if succeeds { ranking.are_ranked(result) }
+
+  // More votes come first. `are_ranked` says so by way of `beats`, and this would catch a slip
+  // there.
   claim if succeeds {
     every i in 1..result.size { result[i - 1].votes.size >= result[i].votes.size }
   }

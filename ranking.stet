@@ -88,7 +88,6 @@ internal fn rank<S: Key + Copy + Owned>(take tally: Map<S, List<Vote<S>>>) -> Li
   claim result.sum(candidate => candidate.votes.size)
     == (old tally).values().sum(votes => votes.size)
   claim result.all_distinct(candidate => candidate.output)
-  claim every i in 1..result.size { result[i - 1].votes.size >= result[i].votes.size }
   claim are_ranked(result)
 
   var candidates = List<Candidate<S>>()

@@ -157,33 +157,21 @@ fn best_of<T: Key + Copy + Owned>(
   }
 
   best = qualified.min_by(trial => trial.totals.standing()) else return []
-  prove every trial in trials {
-    is_among_best(store, trial.settings, rivals, ceiling)
-      == (trial.totals.qualify(ceiling) and trial.totals.standing() == best.totals.standing())
-  } by {
-    prove rivals.has(best.settings) and qualifies(store, best.settings, ceiling)
-    prove every rival in trials {
-      not rival.totals.qualify(ceiling)
-        or not merit.does_better(store, rival.settings, best.settings)
-    }
-  }
-
-  proof filter_same(
-    trials,
-    trial => is_among_best(store, trial.settings, rivals, ceiling),
-    trial => trial.totals.qualify(ceiling) and trial.totals.standing() == best.totals.standing(),
-  )
-  trials.filter(
-    trial => trial.totals.qualify(ceiling) and trial.totals.standing() == best.totals.standing()
-  )
+  proof ties_are_best(store, trials, best, ceiling)
+  trials.filter(trial => trial.totals.ties_with(best.totals))
 }
 
+// The rule is `wrong * 100 <= ceiling * (right + wrong)`. It's rearranged because 100 times the sum
+// of two Sizes could overflow, and 100 times one can't.
 fn Totals.qualify(self, ceiling: Percentage) -> Bool {
   @right > 0 and @wrong * (100 - ceiling) <= @right * ceiling
 }
 
 // A key that sorts better totals first.
 fn Totals.standing(self) -> (Int, Int) { (-@right, @wrong) }
+
+// Totals that tie either both qualify, or neither does.
+fn Totals.ties_with(self, other: Totals) -> Bool { @standing() == other.standing() }
 
 // Does what `recommend` does, for texts.
 pub fn recommend_text(

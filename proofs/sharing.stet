@@ -40,10 +40,3 @@ proof fn prediction_is_shared<T: Key + Copy + Owned>(predictor: Predictor<T>, po
     prove earlier.count_voters() == poll.count_voters()
   }
 }
-
-proof fn filters_settings(trials: [Recommendation], keep: fn(Settings) -> Bool) {
-  claim trials.filter(trial => keep(trial.settings)).map(trial => trial.settings)
-    == trials.map(trial => trial.settings).filter(keep)
-
-  if trials.size > 0 { filters_settings(trials[..trials.size - 1], keep) }
-}
