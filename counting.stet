@@ -61,6 +61,7 @@ fn take_vote<T: Key + Copy + Owned>(
     example = examples[voter.example]
     proof count.room_is_exact()
     solutions = solve(example.input, example.output, input, max_solutions: count.room()) catch e {
+      // The failure names whichever limit left so little room.
       if count.quota is some(votes) and votes.left == e.limit {
         fail TooManyVotes { limit: votes.limit }
       }
@@ -123,10 +124,9 @@ fn Count.candidates<T: Key + Copy + Owned>(take self) -> List<Candidate<List<T>>
   spec poll = old @progress.poll
   spec max_votes = (old self).quota?.limit
   proved require @is_true(), @progress.turn == @progress.chosen.size
-  claim not outcome.passes_max_solutions(poll, old @max_solutions)
   claim not outcome.passes_max_votes(poll, max_votes)
   claim Outcome<T> { poll, candidates: result }.is_true_within(max_votes)
-  claim if old @progress.turn > 0 { result.size > 0 }
+  claim (result.size > 0) == (old @progress.turn > 0)
 
   proof no_more_are_owed(poll, @progress.chosen, @progress.ballots)
   ranking.rank(@tally)

@@ -1,6 +1,6 @@
-// Takes the several votes that recommending needs for one input, and solves each voter just once.
-// In a large alphabet most examples share nothing with the input, so the whole store can tie and
-// vote under each similarity.
+// Remembers voters' solutions from one of recommending's predictions for an input to the next. In a
+// large alphabet most examples share nothing with the input, so the whole store can tie and vote
+// under each similarity.
 //
 // It also tries the shortcut first. The other calls can't, since they show their pieces and the
 // order of their ties, and the shortcut's aren't always those of `solve`.
@@ -30,6 +30,7 @@ fn Memo.predict_by<T: Key + Copy + Owned>(
   proved require @is_for(poll.examples, poll.input), poll.has_voters(chosen)
   claim @is_for(poll.examples, poll.input)
   claim result.is_for(poll, max_solutions, max_votes)
+  claim if chosen.is_empty() { result.is_by_nobody() }
 
   proof poll.counts_voters(chosen)
   var count = Count<T>.new(max_solutions, max_votes, proof_only(nothing_counted(poll, chosen)))
@@ -73,7 +74,11 @@ fn Memo.take_solutions<T: Key + Copy + Owned>(
     else @try_shortcut(at)
     else solve(example.input, example.output, @input, max_solutions: limit)
 
-  if limit is some(most) and solutions.size > most { fail TooManySolutions { limit: most } }
+  if limit is some(most) and solutions.size > most {
+    proof best_are_counted(solutions, examples, at, input)
+    fail TooManySolutions { limit: most }
+  }
+
   solutions
 }
 

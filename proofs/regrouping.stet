@@ -28,6 +28,21 @@ spec fn is_best_of<T: Key + Copy + Owned>(
     and Puzzle<T> { first: example.input, second: example.output, third: input }.has_best(solutions)
 }
 
+proof fn best_are_counted<T: Key + Copy + Owned>(
+  solutions: [Solution<List<T>>],
+  examples: [Example<List<T>>],
+  at: Size,
+  input: [T],
+) {
+  require at < examples.size, is_best_of(solutions, examples, at, input)
+
+  spec puzzle = Puzzle<T> { first: examples[at].input, second: examples[at].output, third: input }
+  claim every limit in 0..solutions.size { puzzle.has_more_solutions_than(limit, 0) }
+
+  many = Cuttings<T> { all: solutions.map(solution => solution.pieces) }
+  prove puzzle.has_solutions(many.all, 0)
+}
+
 spec fn kept_for<T: Key + Copy + Owned>(kept: ByVoter<T>, at: Size) -> [Solution<List<T>>] {
   if kept.get(at) is some(solutions) { solutions } else { [] }
 }

@@ -2,6 +2,10 @@
 
 part of analogy
 
+spec fn Prediction.is_by_nobody(self) -> Bool {
+  @voter_count == 0 and not @is_over_limit and @candidates.is_empty()
+}
+
 // Whether the predictor has this store, input and limits, and all that it remembers is true.
 spec fn Predictor.is_for<T: Key + Copy + Owned>(
   self,
@@ -16,7 +20,7 @@ spec fn Predictor.is_for<T: Key + Copy + Owned>(
     and @max_solutions == max_solutions
     and @max_votes == max_votes
     and if @voters.is_empty() {
-      @latest.voter_count == 0 and not @latest.is_over_limit and @latest.candidates.is_empty()
+      @latest.is_by_nobody()
     } else {
       @poll.has_voters(@voters) and @latest.is_for(@poll, max_solutions, max_votes)
     }
