@@ -28,7 +28,7 @@ fn print_past_tense(verbs: [Example<Text>], verb: Str) {
   }
 }
 
-// This is the example under "From a store to a decision" in README.md.
+// This follows the first program in README.md, and adds a verb that it gets wrong.
 fn print_decisions() {
   pairs = [
     ("carry", "carried"),

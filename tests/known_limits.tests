@@ -1,4 +1,4 @@
-// Shows the doubtful answers that README.md warns of under "Known limits".
+// Shows doubtful answers that README.md warns of under "Known limits".
 
 import analogy { Decision, Example, Settings, Similarity }
 import ./stores { past_tense_store, store }
