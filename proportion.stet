@@ -74,7 +74,6 @@ fn is_made_of<T: Equal + Copy + Owned>(
 
   var end = sequence.size
   for at, piece in reverse pieces {
-    invariant 0 <= end <= sequence.size
     invariant (sequence == joined(pieces, term)) == (sequence[..end] == joined(pieces[..at], term))
 
     part = piece.part(term)

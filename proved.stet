@@ -200,7 +200,8 @@ pub fn use_each_kind_of_symbol() {
 fn use_symbol<T: Key + Copy + Owned>() {
   claim succeeds
 
-  // Nothing needs these steps, but they have the laws above proved for T too.
+  // Nothing needs these steps, but they have the laws above proved for T too. Pruning removes
+  // all but the first, so put them back afterward.
   proof order_changes_nothing<T>([], [], [], 1, :edits, none, none, none)
   proof order_changes_no_answer<T>([], [], [], Settings {}, none, none)
   proof order_changes_no_total<T>([], [], Settings {}, none, none)

@@ -152,10 +152,6 @@ fn best_of<T: Key + Copy + Owned>(
     trial.totals.qualify(ceiling) == qualifies(store, trial.settings, ceiling)
   }
 
-  prove if qualified.is_empty() {
-    every settings in rivals { not qualifies(store, settings, ceiling) }
-  }
-
   best = qualified.min_by(trial => trial.totals.standing()) else return []
   proof ties_are_best(store, trials, best, ceiling)
   trials.filter(trial => trial.totals.ties_with(best.totals))

@@ -34,7 +34,6 @@ proof fn prediction_is_shared<T: Key + Copy + Owned>(predictor: Predictor<T>, po
 
   claim predictor.latest.is_for(poll, predictor.max_solutions, predictor.max_votes)
 
-  poll.counts_voters(predictor.voters)
   if not predictor.voters.is_empty() {
     prove every example in poll.examples { earlier.may_vote(example) == poll.may_vote(example) }
     prove every example in poll.examples {
